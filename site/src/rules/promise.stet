@@ -1,0 +1,104 @@
+// The life of one promise. It may wait for its condition, then it's active, and then it ends.
+import ./calendar { Day, season_of }
+import ./hall { Bay, ByBay, Levers, Setting, Village }
+import ./people { Person }
+import ./terms { Condition, Terms, needs }
+import ./weather { Cloud, Weather, weather_of }
+
+pub table Ending  | title: Str {
+  kept            | "Kept"
+  broken          | "Broken"
+  released        | "Released"
+  never_triggered | "Never triggered"
+}
+
+pub type Status = waiting | active | ended(how: Ending, day: Day)
+
+// All that's fixed when a promise is sealed. `words` is the sentence that the steward spoke, and
+// `worth` is the loyalty that it bought. A hedge is a condition that nobody asked for.
+pub data Pledge { holder: Person, terms: Terms, words: Text, worth: Worth, is_hedged: Bool = false }
+
+pub type Worth = Int where 1 <= it <= 12
+
+pub data Promise {
+  key number: Int,
+  made_on: Day,
+  pledge: Pledge,
+  status: Status,
+  triggered_on: Day? = none,
+}
+
+// One day as it was played, or as it would be with the levers where they are.
+pub data Played { day: Day, clouds: ByBay<Cloud>, levers: ByBay<Levers> }
+
+pub fn Played.weather(self, bay: Bay) -> Weather {
+  weather_of(season_of(@day), @clouds.at(bay), @levers.at(bay))
+}
+
+pub fn Promise.village(self) -> Village { @pledge.holder.village }
+
+pub fn Promise.bay(self) -> Bay { @village().bay }
+
+pub fn Promise.is_open(self) -> Bool { @status is :waiting | :active }
+
+pub fn Promise.ending(self) -> Ending? {
+  if @status is :ended(how, _) { how } else { none }
+}
+
+// Whether failing to do the deed on this day would break the promise, were it active then.
+pub fn Promise.is_due_on(self, day: Day) -> Bool {
+  terms = @pledge.terms
+  if terms.timing == :daily { day <= terms.deadline } else { day == terms.deadline }
+}
+
+pub fn Promise.demands(self, setting: Setting, day: Day) -> Bool {
+  @is_open() and @is_due_on(day) and needs(@pledge.terms.deed, setting, season_of(day))
+}
+
+pub fn Promise.is_done_on(self, played: Played) -> Bool {
+  @pledge.terms.deed.is_done(played.levers.at(@bay()), played.weather(@bay()))
+}
+
+fn Promise.judged(self, played: Played) -> Status {
+  terms = @pledge.terms
+  if not @is_done_on(played) {
+    return if @is_due_on(played.day) { :ended(:broken, played.day) } else { :active }
+  }
+
+  is_finished = terms.timing == :by_day or played.day == terms.deadline
+  if is_finished { :ended(:kept, played.day) } else { :active }
+}
+
+type Outlook = met | possible | impossible
+
+fn outlook_of_ending(wanted: Ending, number: Int, earlier: [Promise]) -> Outlook {
+  if number < 1 or number > earlier.size { return :impossible }
+  ending = earlier[number - 1].ending() else return :possible
+  if ending == wanted { :met } else { :impossible }
+}
+
+fn outlook(condition: Condition, played: Played, earlier: [Promise]) -> Outlook {
+  match condition {
+    :weather(omen, village) => if omen.is_seen_in(played.weather(village.bay)) {
+      :met
+    } else {
+      :possible
+    }
+    :kept(number) => outlook_of_ending(:kept, number, earlier)
+    :broken(number) => outlook_of_ending(:broken, number, earlier)
+  }
+}
+
+// Returns the promise as a day leaves it. `earlier` has the older promises, as that day left them.
+// A promise that's set off binds from the next morning, so that the clerk has time to warn of it.
+pub fn Promise.after(self, played: Played, earlier: [Promise]) -> Promise {
+  if not @is_open() { return self }
+  if @status == :active { return Promise { ..self, status: @judged(played) } }
+
+  terms = @pledge.terms
+  match terms.condition.map(condition => outlook(condition, played, earlier)) {
+    some(:met) => Promise { ..self, status: :active, triggered_on: played.day }
+    some(:possible) if played.day + 1 < terms.deadline => self
+    else => Promise { ..self, status: :ended(:never_triggered, played.day) }
+  }
+}
