@@ -1,0 +1,142 @@
+// Every promise of a reign. No other file can write to the list, so the claims here hold whatever
+// the page does.
+import json { Json }
+import ./calendar { Day, last_day }
+import ./promise { Played, Pledge, Promise, Status }
+import ./terms { Terms }
+
+pub type DayCount = Int where 0 <= it <= last_day
+
+pub type Ledger {
+  pub readonly promises: List<Promise> = [],
+  pub readonly days_played: DayCount = 0,
+}
+  claim every i, promise in @promises { promise.number == i + 1 }
+  // Every promise comes due: none is still open once its deadline has been played.
+  claim every promise in @promises { is_timely(promise, @days_played) }
+  // No promise is lost or reworded, and one that has ended never changes again.
+  claim every method {
+    @promises.size >= (old @promises).size
+      and every i, before in old @promises { is_faithful(before, @promises[i]) }
+  }
+
+pub Ledger is Json
+
+// A promise that's still waiting needs one day for its condition, and another for its deed.
+spec fn is_timely(promise: Promise, days_played: Int) -> Bool {
+  match promise.status {
+    :waiting => promise.pledge.terms.deadline > days_played + 1
+    :active => promise.pledge.terms.deadline > days_played
+    :ended(_, _) => true
+  }
+}
+
+pub spec fn is_faithful(before: Promise, now: Promise) -> Bool {
+  now.pledge == before.pledge
+    and now.made_on == before.made_on
+    and (if before.status is :ended(_, _) { now == before })
+}
+
+pub type LedgerError = too_soon | not_open
+
+pub fn Ledger.new() -> Ledger { Ledger {} }
+
+pub fn Ledger.find(self, number: Int) -> read Promise? {
+  if number < 1 { return none }
+  @promises.get(number - 1)
+}
+
+// Returns the first day that a promise on these terms could bind, or none if its condition hangs on
+// a promise that isn't open.
+pub fn Ledger.earliest_deadline(self, terms: Terms) -> Int? {
+  today = @days_played + 1
+  condition = terms.condition else return today
+  number = condition.promise_number() else return today + 1
+  parent = try @find(number)
+  if not parent.is_open() { return none }
+
+  timing = parent.pledge.terms.timing
+  can_come_early = if condition is :kept(_) { timing == :by_day } else { timing == :daily }
+  if not can_come_early { return parent.pledge.terms.deadline + 1 }
+  if parent.status == :waiting { today + 2 } else { today + 1 }
+}
+
+pub fn Ledger.make(edit self, take pledge: Pledge) {
+  claim if fails { identical(self, old self) }
+  claim if succeeds {
+    @promises.size == (old @promises).size + 1 and @promises[@promises.size - 1].pledge == pledge
+  }
+
+  claim @days_played == old @days_played
+
+  earliest = @earliest_deadline(pledge.terms) else fail LedgerError.not_open
+  if pledge.terms.deadline < earliest { fail LedgerError.too_soon }
+  status: Status = if pledge.terms.condition is none { :active } else { :waiting }
+  @promises.push(Promise { number: @promises.size + 1, made_on: @days_played + 1, pledge, status })
+}
+
+pub fn Ledger.release(edit self, number: Int) {
+  claim succeeds == (1 <= number <= @promises.size and (old @promises)[number - 1].is_open())
+  claim if succeeds { @promises[number - 1].ending() == some(:released) }
+  claim every i, before in old @promises { i == number - 1 or @promises[i] == before }
+
+  promise = @find(number) else fail LedgerError.not_open
+  if not promise.is_open() { fail LedgerError.not_open }
+  @promises[number - 1].status = :ended(:released, @days_played + 1)
+}
+
+// Promises are settled oldest first, so each condition sees how the promise that it names has
+// fared.
+pub fn Ledger.settle(edit self, played: Played) {
+  require played.day == @days_played + 1
+  claim @days_played == played.day and @promises.size == (old @promises).size
+  claim every i, before in old @promises { is_fair(before, @promises[i], played) }
+
+  var settled = List<Promise>()
+  for at, promise in @promises {
+    invariant settled.size == at
+    invariant every i, now in settled {
+      now.number == i + 1
+        and is_faithful(@promises[i], now)
+        and is_timely(now, played.day)
+        and is_fair(@promises[i], now, played)
+    }
+
+    settled.push(promise.after(played, settled))
+  }
+
+  @promises = settled
+  @days_played = played.day
+}
+
+// What a steward would call cheating: being blamed for a deed that was done or wasn't yet owed. And
+// what a petitioner would: being told that a promise was kept when it wasn't, or that it never
+// bound.
+spec fn is_fair(before: Promise, now: Promise, played: Played) -> Bool {
+  if not before.is_open() { return true }
+  was_missed =
+    before.status == :active and before.is_due_on(played.day) and not before.is_done_on(played)
+  match now.status {
+    :ended(:kept, _) => before.status == :active and before.is_done_on(played)
+    :ended(:broken, _) => was_missed
+    :ended(:released, _) => false
+    :ended(:never_triggered, _) | :waiting => before.status == :waiting
+    :active => not was_missed
+  }
+}
+
+// When a reign is cut short, all that the steward still owes is broken.
+pub fn Ledger.close(edit self, day: Day) {
+  claim every promise in @promises { not promise.is_open() }
+  claim @days_played == old @days_played
+
+  @promises = @promises.map(promise => abandoned(promise, day))
+}
+
+fn abandoned(promise: Promise, day: Day) -> Promise {
+  match promise.status {
+    :active => Promise { ..promise, status: :ended(:broken, day) }
+    :waiting => Promise { ..promise, status: :ended(:never_triggered, day) }
+    :ended(_, _) => promise
+  }
+}
