@@ -1,0 +1,55 @@
+// Turns a promise's terms into the sentence that the steward speaks.
+import ./calendar { date }
+import ./hall { Village }
+import ./ledger { Ledger }
+import ./terms { Condition, Deed, Terms, Timing }
+
+table deed_phrase(deed: Deed, village: Village) -> Text {
+  :rain         | _ => "bring rain to {village.title}"
+  :dry          | _ => "keep {village.title} dry"
+  :warmth       | _ => "make {village.title} warm"
+  :sunshine     | _ => "let the sun shine on {village.title}"
+  :breeze       | _ => "send a breeze through {village.title}"
+  :snow         | _ => "bring snow to {village.title}"
+  :open_vent    | _ => "have the {village.bay.title} vent open"
+  :shut_vent    | _ => "have the {village.bay.title} vent shut"
+  :lit_furnace  | _ => "have the {village.bay.title} furnace lit"
+  :cold_furnace | _ => "leave the {village.bay.title} furnace cold"
+}
+
+pub fn condition_phrase(condition: Condition, ledger: Ledger) -> Text {
+  match condition {
+    :weather(omen, village) => "{omen.phrase} {village.title}"
+    :kept(number) => "I keep {promise_phrase(number, ledger)}"
+    :broken(number) => "I break {promise_phrase(number, ledger)}"
+  }
+}
+
+fn promise_phrase(number: Int, ledger: Ledger) -> Text {
+  promise = ledger.find(number) else return "promise No. {number}"
+  "my word to {promise.pledge.holder.full_name} (No. {number})"
+}
+
+table after_condition(timing: Timing) -> Str {
+  :on_day => "on that day"
+  :by_day => "afterward, by that day"
+  :daily  => "from the next morning through that day"
+}
+
+pub fn sentence(terms: Terms, village: Village, ledger: Ledger) -> Text {
+  deed = deed_phrase(terms.deed, village)
+  day = "the {date(terms.deadline)}"
+  condition = terms.condition else return "I will {deed} {terms.timing.phrase} {day}."
+  "If {condition_phrase(condition, ledger)} before {day}, I will {deed} {after_condition(terms.timing)}."
+}
+
+// Returns a petitioner's request in short, as in "Rain by the 3rd of Spring".
+pub fn request(ask: Terms, ledger: Ledger) -> Text {
+  wish = "{ask.deed.title} {ask.timing.phrase} the {date(ask.deadline)}"
+  match ask.condition {
+    none => wish
+    some(:kept(number)) => "{wish}, if you keep No. {number}"
+    some(:broken(number)) => "{wish}, if you break No. {number}"
+    some(condition) => "{wish}, if {condition_phrase(condition, ledger)}"
+  }
+}
