@@ -46,6 +46,13 @@ pub fn Ledger.find(self, number: Int) -> read Promise? {
   @promises.get(number - 1)
 }
 
+// Returns the promises that ended when this day was played. A release comes before that.
+pub fn Ledger.settled_on(self, day: Day) -> List<Promise> {
+  @promises.filter(
+    promise => promise.status is :ended(how, ended_on) and ended_on == day and how != :released
+  )
+}
+
 // Returns the first day that a promise on these terms could bind, or none if its condition hangs on
 // a promise that isn't open.
 pub fn Ledger.earliest_deadline(self, terms: Terms) -> Int? {

@@ -1,0 +1,207 @@
+// A whole game, and the moves that a steward can make in it.
+import json { Json }
+import ./bargain { appraise, is_hedged, reckoning, refusal_cost }
+import ./calendar { Day, day_of_season, horizon, last_day, season_length, season_of }
+import ./clerk { Clash, are_opposed, clashes_on, warns_of }
+import ./hall { Bay, ByBay, Levers, Village, by_bay }
+import ./ledger { Ledger, is_faithful }
+import ./loyalty { Loyalties }
+import ./petitions { Petition, petitions_on }
+import ./promise { Played, Pledge, Promise, Worth }
+import ./terms { Terms }
+import ./weather { Cloud, clouds_after_night, wind_on }
+import ./wording { sentence }
+
+pub type Fate = served | deposed(by: Village) | abdicated
+pub type Phase = morning | evening | over(Fate)
+
+// What the clerk writes down about a day. `before` is the loyalty just before it was played.
+pub data Entry { played: Played, before: Loyalties, after: Loyalties, unheard: Int, tithe: Int }
+
+pub type Refusal = out_of_turn | worthless | too_far_off | no_coal | favor_spent | unwarned
+
+pub type Reign {
+  pub readonly seed: Int,
+  pub readonly day: Day = 1,
+  pub readonly phase: Phase = :morning,
+  pub readonly ledger: Ledger,
+  pub readonly audience: List<Petition>,
+  pub readonly clouds: ByBay<Cloud>,
+  pub readonly levers: ByBay<Levers>,
+  pub readonly coal: Int,
+  pub readonly loyalties: Loyalties = Loyalties {},
+  pub readonly refusals: Int = 0,
+  pub readonly diary: List<Entry> = [],
+}
+  claim if @phase == :morning {
+    @ledger.days_played == @day - 1 and fuel_for(@levers) <= @coal
+  }
+  claim if @phase == :evening { @ledger.days_played == @day }
+  claim @coal >= 0
+  // However a reign ends, every promise has ended with it.
+  claim if @phase is :over(_) {
+    every promise in @ledger.promises { not promise.is_open() }
+  }
+  // No move gets round the ledger's rule by swapping in another ledger.
+  claim every method {
+    @ledger.promises.size >= (old @ledger.promises).size
+      and every i, before in old @ledger.promises { is_faithful(before, @ledger.promises[i]) }
+  }
+  claim every method except [play_day] { @ledger.days_played == old @ledger.days_played }
+
+pub Reign is Json
+
+pub fn Reign.new(seed: Int) -> Reign {
+  Reign {
+    seed,
+    ledger: Ledger(),
+    audience: petitions_on(seed, 1, Ledger()),
+    clouds: ByBay { west: 3, middle: 1, east: 1 },
+    levers: by_bay(_ => Levers {}),
+    coal: 6,
+  }
+}
+
+pub fn fuel_for(levers: ByBay<Levers>) -> Int {
+  Int(levers.west.is_lit) + Int(levers.middle.is_lit) + Int(levers.east.is_lit)
+}
+
+pub fn Reign.today(self) -> Played { Played { day: @day, clouds: @clouds, levers: @levers } }
+
+pub fn Reign.clouds_tomorrow(self) -> ByBay<Cloud> {
+  clouds_after_night(season_of(@day), @clouds, @levers, wind_on(@seed, @day))
+}
+
+pub fn Reign.set_levers(edit self, bay: Bay, setting: Levers) {
+  if @phase != :morning { fail Refusal.out_of_turn }
+  levers = by_bay(other => if other == bay { setting } else { @levers.at(other) })
+  if fuel_for(levers) > @coal { fail Refusal.no_coal }
+  @levers = levers
+}
+
+// Returns the pledge that these terms would make. The page shows it before it's sealed.
+pub fn Reign.draft(self, petition: Petition, terms: Terms) -> Pledge? {
+  Pledge {
+    holder: petition.person,
+    terms,
+    words: sentence(terms, petition.person.village, @ledger),
+    worth: try Worth.of(appraise(petition.ask, terms, @day)),
+    is_hedged: is_hedged(petition.ask, terms),
+  }
+}
+
+fn Reign.place_in_line(self, petition: Petition) -> Int {
+  if @phase != :morning { fail Refusal.out_of_turn }
+  @audience.find(petition) else fail Refusal.out_of_turn
+}
+
+pub fn Reign.seal(edit self, petition: Petition, terms: Terms) {
+  claim if fails { identical(self, old self) }
+
+  // What goes in the ledger is the draft that the steward read, word for word.
+  claim if succeeds {
+    @ledger.promises.size == (old @ledger.promises).size + 1
+      and some(@ledger.promises[@ledger.promises.size - 1].pledge)
+        == (old self).draft(petition, terms)
+  }
+
+  place = @place_in_line(petition)
+  if terms.deadline > horizon(@day) { fail Refusal.too_far_off }
+  pledge = @draft(petition, terms) else fail Refusal.worthless
+  @ledger.make(pledge)
+  @loyalties.shift(petition.person.village, pledge.worth)
+  _ = @audience.remove(place)
+}
+
+pub fn Reign.refuse(edit self, petition: Petition) {
+  _ = @audience.remove(@place_in_line(petition))
+  @loyalties.shift(petition.person.village, -refusal_cost)
+  @refusals += 1
+}
+
+// Each village will let the steward off one promise in a reign.
+pub fn Reign.has_favor(self, village: Village) -> Bool {
+  not @ledger.promises.any(
+    promise => promise.village() == village and promise.status is :ended(:released, _)
+  )
+}
+
+pub fn Reign.beg_release(edit self, number: Int) {
+  if @phase != :morning { fail Refusal.out_of_turn }
+  pledge = copy (@ledger.find(number) else fail Refusal.out_of_turn).pledge
+  if not @has_favor(pledge.holder.village) { fail Refusal.favor_spent }
+  @ledger.release(number)
+  @loyalties.shift(pledge.holder.village, reckoning(pledge, :released))
+}
+
+pub fn Reign.clashes_today(self) -> List<Clash> {
+  clashes_on(@ledger.promises, @day).filter(clash => clash.is_certain)
+}
+
+// `heard` has the clashes that the steward has been shown.
+pub fn Reign.play_day(edit self, heard: [Clash]) {
+  claim succeeds == (old @phase == :morning and heard == (old self).clashes_today())
+  claim if fails { identical(self, old self) }
+
+  // No day is played until the clerk has warned of each pair of promises that are opposed on it.
+  claim if succeeds {
+    every j, b in old @ledger.promises {
+      every a in (old @ledger.promises)[..j] {
+        if are_opposed(a, b, @day) { warns_of(heard, a, b) }
+      }
+    }
+  }
+
+  if @phase != :morning { fail Refusal.out_of_turn }
+  if heard != @clashes_today() { fail Refusal.unwarned }
+
+  played = @today()
+  @ledger.settle(played)
+  entry = write_up(played, @loyalties, @ledger.settled_on(@day), @audience)
+  @loyalties = entry.after
+  @coal += entry.tithe - fuel_for(@levers)
+  @refusals += entry.unheard
+  @audience.clear()
+  @diary.push(entry)
+  @phase = :evening
+}
+
+// Whoever is still waiting when the day is played takes that as a refusal.
+fn write_up(played: Played, before: Loyalties, ended: [Promise], unheard: [Petition]) -> Entry {
+  var after = before
+  for petition in unheard { after.shift(petition.person.village, -refusal_cost) }
+  after.reckon(played, ended)
+  tithe = if is_tithe_day(played.day) { after.tithe() } else { 0 }
+  Entry { played, before, after, unheard: unheard.size, tithe }
+}
+
+pub fn is_tithe_day(day: Day) -> Bool { day_of_season(day) == season_length and day < last_day }
+
+// Returns how the reign ends tonight, if it does.
+pub fn Reign.fate_tonight(self) -> Fate? {
+  if @loyalties.rebel() is some(village) { return :deposed(village) }
+  if @day == last_day { :served } else { none }
+}
+
+// Overnight the clouds gather and drift, the furnaces burn out and the vents swing shut.
+pub fn Reign.pass_night(edit self) {
+  if @phase != :evening { fail Refusal.out_of_turn }
+  if @fate_tonight() is some(fate) { return @finish(fate) }
+
+  @clouds = @clouds_tomorrow()
+  @levers = by_bay(_ => Levers {})
+  @day += 1
+  @audience = petitions_on(@seed, @day, @ledger)
+  @phase = :morning
+}
+
+pub fn Reign.abdicate(edit self) {
+  if @phase != :morning { fail Refusal.out_of_turn }
+  @finish(:abdicated)
+}
+
+fn Reign.finish(edit self, fate: Fate) {
+  @ledger.close(@day)
+  @audience.clear()
+  @phase = :over(fate)
+}
