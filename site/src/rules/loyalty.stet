@@ -4,7 +4,7 @@ import ./hall { Village }
 import ./promise { Played, Promise }
 
 pub const most_loyalty = 100
-pub const loyalty_per_sack = 40
+pub const loyalty_per_sack = 50
 
 pub type Loyalty = Int where 0 <= it <= most_loyalty
 

@@ -1,0 +1,106 @@
+// An erratic steward plays at random. Then an auditor, who shares none of the ledger's code, reads
+// the diary and works out how and when each promise should have ended.
+import random { Rng }
+import ./calendar { horizon }
+import ./hall { Bay, Levers, Village }
+import ./promise { Ending, Promise }
+import ./reign { Reign }
+import ./terms { Condition, Deed, Omen, Terms, Timing }
+
+fn pick<T: Copy + Owned>(edit rng: Rng, items: [T]) -> T { items[rng.below(items.size)] }
+
+fn erratic_terms(ask: Terms, reign: Reign, edit rng: Rng) -> Terms {
+  recent = reign.ledger.promises.size - rng.below(3)
+  omen = Condition.weather(pick(edit rng, Omen.all), pick(edit rng, Village.all))
+  conditions: List<Condition?> = [none, ask.condition, omen, :kept(recent), :broken(recent)]
+  Terms {
+    deed: if rng.chance(0.7) { ask.deed } else { pick(edit rng, Deed.all) },
+    timing: pick(edit rng, Timing.all),
+    deadline: (ask.deadline + rng.between(-2, 2)).clamp(reign.day, horizon(reign.day)),
+    condition: pick(edit rng, conditions),
+  }
+}
+
+// Many of these moves are against the rules, and the steward just shrugs when one is refused.
+fn erratic_reign(seed: Int) -> Reign {
+  var reign = Reign(seed), rng = random.new(seed)
+  while reign.phase == :morning {
+    for petition in copy reign.audience {
+      for _ in 0..3 {
+        reign.seal(petition, erratic_terms(petition.ask, reign, edit rng)) catch _ {}
+      }
+    }
+
+    if rng.chance(0.2) {
+      reign.beg_release(reign.ledger.promises.size - rng.below(3)) catch _ {}
+    }
+
+    for bay in Bay.all {
+      reign.set_levers(bay, Levers { is_open: rng.chance(0.4), is_lit: rng.chance(0.3) }) catch _ {}
+    }
+
+    reign.play_day(reign.clashes_today())
+    reign.pass_night()
+  }
+
+  reign
+}
+
+fn trigger_day(promise: Promise, condition: Condition, reign: Reign) -> Int? {
+  for entry in reign.diary {
+    day = entry.played.day
+    if day < promise.made_on or day >= promise.pledge.terms.deadline { continue }
+    is_met = match condition {
+      :weather(omen, village) => omen.is_seen_in(entry.played.weather(village.bay))
+      :kept(number) =>
+        audited(reign.ledger.promises[number - 1], reign) == (Ending.kept, some(Int(day)))
+      :broken(number) =>
+        audited(reign.ledger.promises[number - 1], reign) == (Ending.broken, some(Int(day)))
+    }
+
+    if is_met { return day }
+  }
+
+  none
+}
+
+// Returns the ending, and the day whose weather decided it, if one did.
+fn audited(promise: Promise, reign: Reign) -> (Ending, Int?) {
+  if promise.status is :ended(:released, _) { return (:released, none) }
+
+  terms = promise.pledge.terms
+  var first: Int = promise.made_on
+  if terms.condition is some(condition) {
+    triggered = trigger_day(promise, condition, reign) else return (:never_triggered, none)
+    first = triggered + 1
+  }
+
+  bay = promise.pledge.holder.village.bay
+  for day in first..=min(terms.deadline, reign.diary.size) {
+    played = reign.diary[day - 1].played
+    is_done = terms.deed.is_done(played.levers.at(bay), played.weather(bay))
+    if day == terms.deadline {
+      return (if is_done { :kept } else { :broken }, day)
+    }
+
+    if terms.timing == :by_day and is_done { return (:kept, day) }
+    if terms.timing == :daily and not is_done { return (:broken, day) }
+  }
+
+  (:broken, none)
+}
+
+test "the ledger agrees with an audit of the diary" (seed: Int) {
+  reign = erratic_reign(seed)
+  for promise in reign.ledger.promises {
+    (ending, decided_on) = audited(promise, reign)
+    expect promise.status is :ended(how, day) and how == ending and (decided_on else day) == day
+  }
+}
+
+test "erratic reigns reach every ending" {
+  promises =
+    List.filled_by(10, seed => erratic_reign(seed)).flat_map(reign => reign.ledger.promises)
+  expect Ending.all.all(ending => promises.any(promise => promise.ending() == ending))
+  expect promises.count(promise => promise.triggered_on is not none) > 10
+}

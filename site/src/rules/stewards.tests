@@ -1,0 +1,62 @@
+// Whole reigns, played by stewards of different temper. They show that care is rewarded.
+import ./hall { Bay, ByBay, Levers, by_bay }
+import ./reign { Reign, fuel_for }
+
+pub type Temper = idle | glib | careful
+
+const settings: List<Levers> = [
+  Levers {},
+  Levers { is_open: true },
+  Levers { is_lit: true },
+  Levers { is_open: true, is_lit: true },
+]
+
+// Returns the reign after a day with one bay's levers changed, or none if there isn't the coal.
+fn tried(reign: Reign, bay: Bay, levers: Levers) -> Reign? {
+  var next = copy reign
+  next.set_levers(bay, levers) catch _ { return none }
+  next.play_day(next.clashes_today())
+  next.pass_night()
+  next
+}
+
+fn prospects(reign: Reign, bay: Bay, levers: Levers, days_ahead: Int) -> Int {
+  next = tried(reign, bay, levers) else return -1
+  if days_ahead == 0 or next.phase != :morning { return next.loyalties.total() + 3 * next.coal }
+  settings.map(later => prospects(next, bay, later, days_ahead - 1)).max() else 0
+}
+
+// The idle steward does nothing, the glib one only promises, and the careful one also looks ahead.
+pub fn govern(seed: Int, temper: Temper, until_day: Int = 25) -> Reign {
+  var reign = Reign(seed)
+  while reign.phase == :morning and reign.day < until_day {
+    if temper != :idle {
+      for petition in copy reign.audience { reign.seal(petition, petition.ask) }
+    }
+
+    if temper == :careful {
+      for bay in Bay.all {
+        best = settings.max_by(levers => prospects(reign, bay, levers, 2)) else Levers {}
+        reign.set_levers(bay, best)
+      }
+    }
+
+    reign.play_day(reign.clashes_today())
+    reign.pass_night()
+  }
+
+  reign
+}
+
+test "a steward who never touches a lever is deposed, and sooner for making promises" {
+  seed = each(0..8)
+  (idle, glib) = (govern(seed, :idle), govern(seed, :glib))
+  expect idle.phase is :over(:deposed(_)) and glib.phase is :over(:deposed(_))
+  expect glib.day < idle.day
+}
+
+test "a careful steward usually serves the year, and leaves the hall fonder" {
+  reigns = List.filled_by(8, seed => govern(seed, :careful))
+  expect reigns.count(reign => reign.phase == :over(:served) and reign.loyalties.total() > 6 * 35)
+    >= 6
+}
