@@ -1,0 +1,15 @@
+.plaster { fill: #f3e4c4; stroke: #4a354055; }
+.roof { fill: var(--snow-cap, currentColor); stroke: #2a1c2c88; transition: fill 1.5s; }
+.lamp { fill: var(--lamp); transition: fill 1s; }
+
+text {
+  fill: #fff6df;
+  stroke: #211a33;
+  stroke-width: 5;
+  stroke-linejoin: round;
+  paint-order: stroke;
+  font-size: 19px;
+  font-style: italic;
+  font-weight: 700;
+  text-anchor: middle;
+}
