@@ -1,9 +1,26 @@
+import widgets/toasts
+import widgets/tooltips
 import ./game
 import ./scene/scene { Scene }
+import ./views/bays { Bays }
+import ./views/masthead { Masthead }
 
 view Page() {
-  <main>
-    <h1>"Steward of the Great Hall"</h1>
-    <Scene played={game.reign.today()} is_evening={game.reign.phase != :morning}/>
+  <div class="page light">
+    <Masthead/>
+    <Court/>
+    <toasts.ToastList/>
+    <tooltips.Tooltips/>
+  </div>
+}
+
+view Court() {
+  <main class="court">
+    <div class="hall-side">
+      <div class="picture">
+        <Scene played={game.reign.today()} is_evening={game.reign.phase != :morning}/>
+      </div>
+      <Bays/>
+    </div>
   </main>
 }

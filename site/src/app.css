@@ -1,0 +1,18 @@
+.page { max-width: 96rem; margin: 0 auto; padding: 0 1.1rem 3rem; background: none; }
+
+.court {
+  display: grid;
+  grid-template-columns: minmax(0, 1fr) 26rem;
+  gap: 1rem;
+  align-items: start;
+}
+
+.hall-side, .desk-side { display: grid; grid-template-columns: minmax(0, 1fr); gap: 0.6rem; }
+.picture { overflow: hidden; border-radius: var(--radius); box-shadow: 0 0 0 1px var(--dusk-edge); }
+
+/* In one column, the parts come in the order that a day is played in, by their own `order`. */
+@media (max-width: 66rem) {
+  .page { padding-inline: 0.6rem; }
+  .court { grid-template-columns: minmax(0, 1fr); gap: 0.6rem; }
+  .hall-side, .desk-side { display: contents; }
+}

@@ -1,0 +1,30 @@
+import test_tabs { css, open_tab }
+
+with test_tabs
+
+test "the forecast and the drawing follow the levers" {
+  tab = open_tab("/")
+  expect tab.texts(css(".forecast")) == ["Overcast, mild", "Sunshine, mild", "Sunshine, mild"]
+  tab.click("West vent")
+  tab.click("Middle furnace")
+  tab.click("East vent")
+  expect tab.texts(css(".forecast")) == ["Rain, breezy", "Haze, warm", "Mist, breezy"]
+  expect tab.texts(css(".cloud")) == [
+    "Cloud 3 (heavy), tomorrow 1 (thin)",
+    "Cloud 1 (thin), tomorrow 4 (heavy)",
+    "Cloud 1 (thin), tomorrow 1 (thin)",
+  ]
+  expect tab.texts(css(".hardship")) == ["−1"]
+  expect tab.count(css(".rain")) == 1 and tab.count(css(".drawn-west .rain")) == 1
+  expect tab.count(css(".furnace.lit")) == 1 and tab.count(css(".drawn-middle .glow.showing")) == 1
+  expect tab.count(css(".vent.open")) == 2 and tab.count(css(".drawn-east .mist")) == 1
+}
+
+test "a lever goes back when it's pressed again, and stays put through a reload" {
+  tab = open_tab("/")
+  tab.click("West vent")
+  tab.click("West furnace")
+  tab.click("West vent")
+  tab.reload()
+  expect tab.texts(css(".bay-west button")) == ["Vent shut", "Furnace lit"]
+}
