@@ -39,6 +39,7 @@ body {
 }
 
 h1, h2, h3, p { margin: 0; }
+q { font-style: italic; }
 
 .parchment {
   display: grid;

@@ -2,6 +2,7 @@ import widgets/toasts
 import widgets/tooltips
 import ./game
 import ./scene/scene { Scene }
+import ./views/audience { Audience }
 import ./views/bays { Bays }
 import ./views/masthead { Masthead }
 
@@ -21,6 +22,11 @@ view Court() {
         <Scene played={game.reign.today()} is_evening={game.reign.phase != :morning}/>
       </div>
       <Bays/>
+    </div>
+    <div class="desk-side" tabindex="-1">
+      if game.reign.audience.first() is some(petition) {
+        <Audience key={petition.id} petition={petition}/>
+      }
     </div>
   </main>
 }

@@ -2,6 +2,7 @@
 import storage
 import widgets/toasts
 import ./rules/hall { Bay, Levers }
+import ./rules/petitions { Petition }
 import ./rules/reign { Reign }
 
 // Everyone's first reign has the same almanac. Later ones are drawn at random.
@@ -19,3 +20,5 @@ fn attempt<E>(move: pure fn(edit Reign) fails E) {
 }
 
 pub fn set_levers(bay: Bay, levers: Levers) { attempt(it => it.set_levers(bay, levers)) }
+
+pub fn refuse(petition: Petition) { attempt(it => it.refuse(petition)) }
