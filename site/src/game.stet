@@ -4,6 +4,7 @@ import widgets/toasts
 import ./rules/hall { Bay, Levers }
 import ./rules/petitions { Petition }
 import ./rules/reign { Reign }
+import ./rules/terms { Terms }
 
 // Everyone's first reign has the same almanac. Later ones are drawn at random.
 const first_seed = 1
@@ -22,3 +23,5 @@ fn attempt<E>(move: pure fn(edit Reign) fails E) {
 pub fn set_levers(bay: Bay, levers: Levers) { attempt(it => it.set_levers(bay, levers)) }
 
 pub fn refuse(petition: Petition) { attempt(it => it.refuse(petition)) }
+
+pub fn seal(petition: Petition, terms: Terms) { attempt(it => it.seal(petition, terms)) }

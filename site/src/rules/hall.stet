@@ -47,6 +47,13 @@ pub table opposite(setting: Setting) -> Setting {
 // How one bay's vent and furnace are set.
 pub data Levers { is_open: Bool = false, is_lit: Bool = false }
 
+pub const all_levers: List<Levers> = [
+  Levers {},
+  Levers { is_open: true },
+  Levers { is_lit: true },
+  Levers { is_open: true, is_lit: true },
+]
+
 pub fn Levers.has(self, setting: Setting) -> Bool {
   match setting {
     :open => @is_open

@@ -1,15 +1,8 @@
 // Whole reigns, played by stewards of different temper. They show that care is rewarded.
-import ./hall { Bay, ByBay, Levers, by_bay }
+import ./hall { Bay, Levers, all_levers }
 import ./reign { Reign, fuel_for }
 
 pub type Temper = idle | glib | careful
-
-const settings: List<Levers> = [
-  Levers {},
-  Levers { is_open: true },
-  Levers { is_lit: true },
-  Levers { is_open: true, is_lit: true },
-]
 
 // Returns the reign after a day with one bay's levers changed, or none if there isn't the coal.
 fn tried(reign: Reign, bay: Bay, levers: Levers) -> Reign? {
@@ -23,7 +16,7 @@ fn tried(reign: Reign, bay: Bay, levers: Levers) -> Reign? {
 fn prospects(reign: Reign, bay: Bay, levers: Levers, days_ahead: Int) -> Int {
   next = tried(reign, bay, levers) else return -1
   if days_ahead == 0 or next.phase != :morning { return next.loyalties.total() + 3 * next.coal }
-  settings.map(later => prospects(next, bay, later, days_ahead - 1)).max() else 0
+  all_levers.map(later => prospects(next, bay, later, days_ahead - 1)).max() else 0
 }
 
 // The idle steward does nothing, the glib one only promises, and the careful one also looks ahead.
@@ -36,7 +29,7 @@ pub fn govern(seed: Int, temper: Temper, until_day: Int = 25) -> Reign {
 
     if temper == :careful {
       for bay in Bay.all {
-        best = settings.max_by(levers => prospects(reign, bay, levers, 2)) else Levers {}
+        best = all_levers.max_by(levers => prospects(reign, bay, levers, 2)) else Levers {}
         reign.set_levers(bay, best)
       }
     }

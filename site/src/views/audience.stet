@@ -1,12 +1,11 @@
 // The petitioner at the head of the line.
 import ../game
-import ../rules/bargain { refusal_cost }
 import ../rules/petitions { Petition }
 import ../rules/remarks { last_promise_to, mood_of }
 import ../rules/wording { request }
 import ../scene/portrait { Portrait }
+import ./promise_form { PromiseForm }
 import ./quotes { Quote }
-import ./symbols { signed }
 
 pub view Audience(petition: Petition) {
   live person = petition.person
@@ -27,6 +26,6 @@ pub view Audience(petition: Petition) {
     if @last_promise is some(promise) { <div class="memory"><Quote promise={promise}/></div> }
     <p class="speech">"“{petition.speech}”"</p>
     <p class="request">"★ {request(petition.ask, game.reign.ledger)}"</p>
-    <button on.click={game.refuse(petition)}>"Refuse ({signed(-refusal_cost)})"</button>
+    <PromiseForm petition={petition}/>
   </section>
 }

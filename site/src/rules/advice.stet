@@ -1,0 +1,103 @@
+// What the steward is told about a promise before sealing it.
+import ./bargain { deed_worth }
+import ./calendar { Day, date, season_of }
+import ./clerk { Clash, clashes_with }
+import ./hall { all_levers, opposite }
+import ./petitions { Petition }
+import ./promise { Promise }
+import ./reign { Reign }
+import ./terms { Terms, is_in_season }
+import ./weather { weather_of, wind_on }
+
+// Returns why these terms can't be sealed, if they can't.
+pub fn objection(reign: Reign, petition: Petition, terms: Terms) -> Text? {
+  earliest = reign.ledger.earliest_deadline(terms)
+    else return "That promise has ended. Choose another condition."
+  if terms.deadline < earliest {
+    return "That condition can’t come true in time. Choose a later deadline."
+  }
+
+  if reign.draft(petition, terms) is not none { return none }
+
+  name = petition.person.full_name
+  if deed_worth(petition.ask, terms) == 0 { return "{name} has no use for that deed." }
+  "{name} won’t take that. Come closer to what was asked."
+}
+
+// The clerk seals the promise in a copy of the reign, and reports what she finds there.
+pub fn cautions(reign: Reign, petition: Petition, terms: Terms) -> List<Text> {
+  var trial = copy reign
+  trial.seal(petition, terms) catch _ { return [] }
+  promise = trial.ledger.promises[reign.ledger.promises.size]
+
+  var notes = first_clashes(reign, promise).map(clash => clash_caution(clash, trial))
+  if obstacle(reign, promise) is some(note) { notes.push(note) }
+  notes
+}
+
+// Returns the earliest clash with each of the other promises.
+fn first_clashes(reign: Reign, promise: Promise) -> List<Clash> {
+  var found = List<Clash>()
+  for day in reign.day..=promise.pledge.terms.deadline {
+    for clash in clashes_with(reign.ledger.promises, promise, day) {
+      if not found.any(known => known.first == clash.first) { found.push(clash) }
+    }
+  }
+
+  found
+}
+
+fn clash_caution(clash: Clash, trial: Reign) -> Text {
+  can_be_early = [clash.first, clash.second].any(
+    number => trial.ledger.promises[number - 1].pledge.terms.timing == :by_day
+  )
+  way_out = if not clash.is_certain {
+    " It all hangs on a condition."
+  } else if can_be_early {
+    " You could do one of them sooner."
+  } else {
+    ""
+  }
+
+  lever = "{clash.bay.title} {clash.setting.lever}"
+  "On the {date(clash.day)}, No. {clash.first} needs the {lever} {clash.setting.name}, "
+    + "and this needs it {opposite(clash.setting).name}.{way_out}"
+}
+
+fn obstacle(reign: Reign, promise: Promise) -> Text? {
+  terms = promise.pledge.terms
+  if is_out_of_season(terms, reign.day) { return "{terms.deed.title} is out of season then." }
+  if promise.status == :active
+      and promise.is_due_on(reign.day)
+      and not can_be_done_today(reign, promise) {
+    return "That can’t be done today, with the cloud as it is."
+  }
+
+  if terms.deed is not :rain | :snow { return none }
+  for night in reign.day..terms.deadline {
+    is_swept =
+      (wind_on(reign.seed, night), promise.bay()) is (:eastward, :west) | (:westward, :east)
+    if is_swept and promise.is_due_on(night + 1) {
+      return "The wind will have swept this bay clear of cloud on the {date(night + 1)}."
+    }
+  }
+
+  none
+}
+
+fn is_out_of_season(terms: Terms, today: Day) -> Bool {
+  suits_today = is_in_season(terms.deed, season_of(today))
+  suits_deadline = is_in_season(terms.deed, season_of(terms.deadline))
+  match terms.timing {
+    :on_day => not suits_deadline
+    :by_day => not (suits_today or suits_deadline)
+    :daily => not (suits_today and suits_deadline)
+  }
+}
+
+fn can_be_done_today(reign: Reign, promise: Promise) -> Bool {
+  all_levers.any(levers => {
+    weather = weather_of(season_of(reign.day), reign.clouds.at(promise.bay()), levers)
+    promise.pledge.terms.deed.is_done(levers, weather)
+  })
+}

@@ -1,0 +1,59 @@
+import test_tabs { css, open_tab }
+import ../playing { assemble, loyalties, promise }
+
+with test_tabs
+
+test "a promise is worded and priced as it's assembled, and can't be sealed half made" {
+  tab = open_tab("/")
+  tab.click("Rain")
+  expect tab.is_visible("Choose a deed and a day.") and tab.is_disabled("Seal the promise")
+  tab.click("4th of Spring")
+  expect tab.texts(css(".draft q")) == ["I will bring rain to Trencher by the 4th of Spring."]
+  expect tab.texts(css(".stakes")) == ["+4 loyalty now, then +2 if kept, −11 if broken"]
+
+  tab.type("Condition", "If thunder breaks over Cushion")
+  expect tab.texts(css(".draft q")) == [
+    "If thunder breaks over Cushion before the 4th of Spring, I will bring rain to Trencher afterward, by that day.",
+  ]
+  expect tab.texts(css(".stakes"))
+    == ["+2 loyalty now, then +2 if kept, −7 if broken, −6 if never triggered"]
+
+  tab.click("Seal the promise")
+  expect loyalties(tab) == "35 35 37 35 35 35"
+  expect tab.is_visible("Choose a deed and a day.") and tab.value("Condition") == "0"
+}
+
+test "the form says why an offer won't do" {
+  tab = open_tab("/")
+  assemble(tab, "Dry weather", "By", "3rd of Spring")
+  expect tab.is_visible("Hob Saltcellar has no use for that deed.")
+  assemble(tab, "Rain", "By", "3rd of Summer")
+  expect tab.is_visible("Hob Saltcellar won’t take that. Come closer to what was asked.")
+  tab.click("1st of Spring")
+  tab.type("Condition", "If rain falls on Banister")
+  expect tab.is_visible("That condition can’t come true in time. Choose a later deadline.")
+  expect tab.is_disabled("Seal the promise")
+}
+
+test "the clerk points out trouble before a promise is sealed" {
+  tab = open_tab("/")
+  assemble(tab, "Rain", "On", "1st of Spring")
+  expect tab.texts(css(".caution"))
+    == ["The clerk: That can’t be done today, with the cloud as it is."]
+  assemble(tab, "Snow", "By", "3rd of Spring")
+  expect tab.texts(css(".caution")) == ["The clerk: Snow is out of season then."]
+
+  promise(tab, "Rain", "By", "3rd of Spring")
+  assemble(tab, "Dry weather", "On", "3rd of Spring")
+  expect tab.texts(css(".caution")) == [
+    "The clerk: On the 3rd of Spring, No. 1 needs the Middle vent open, and this needs it shut. You could do one of them sooner.",
+  ]
+  tab.click("4th of Spring")
+  expect tab.count(css(".caution")) == 0
+}
+
+test "a double click on Refuse doesn't turn away the next petitioner too" {
+  tab = open_tab("/")
+  tab.double_click("Refuse (−3)")
+  expect loyalties(tab) == "35 35 32 35 35 35"
+}
