@@ -28,6 +28,9 @@
   --popover: var(--parchment);
   --foreground: var(--ink);
   --muted-foreground: var(--faded-ink);
+  --secondary: #e6d6ae;
+  --muted: #ecdfbe;
+  --accent: #ecdfbe;
   --border: var(--parchment-edge);
 }
 
@@ -58,6 +61,24 @@ q { font-style: italic; }
   letter-spacing: 0.12em;
   text-transform: uppercase;
 }
+
+.verdict {
+  padding: 0.05rem 0.45rem;
+  border: 1.5px solid;
+  border-radius: 3px;
+  font-size: 0.72rem;
+  letter-spacing: 0.08em;
+  text-transform: uppercase;
+  white-space: nowrap;
+}
+
+.is-kept, .is-holding { color: var(--moss); }
+.is-broken { color: var(--wax); }
+.is-released { color: #2f5f93; }
+.is-triggered, .is-active { color: #6c4294; }
+.is-never_triggered, .is-lapsing, .is-not_yet, .is-waiting { color: var(--faded-ink); }
+
+dialog.confirm p { color: var(--ink); white-space: pre-line; }
 
 .bare { margin: 0; padding: 0; list-style: none; }
 .bare > li { margin: 0; }

@@ -1,15 +1,18 @@
+import widgets/dialog
 import widgets/toasts
 import widgets/tooltips
 import ./game
 import ./scene/scene { Scene }
 import ./views/audience { Audience }
 import ./views/bays { Bays }
+import ./views/desk { Desk }
 import ./views/masthead { Masthead }
 
 view Page() {
   <div class="page light">
     <Masthead/>
     <Court/>
+    <dialog.ConfirmDialog/>
     <toasts.ToastList/>
     <tooltips.Tooltips/>
   </div>
@@ -27,6 +30,7 @@ view Court() {
       if game.reign.audience.first() is some(petition) {
         <Audience key={petition.id} petition={petition}/>
       }
+      if game.reign.phase == :morning { <Desk/> }
     </div>
   </main>
 }

@@ -1,9 +1,13 @@
 // The reign that's being played. It's saved after each move, and is the same in every tab.
 import storage
+import widgets/dialog
 import widgets/toasts
+import ./rules/bargain { reckoning }
+import ./rules/briefing { concerns }
 import ./rules/hall { Bay, Levers }
 import ./rules/petitions { Petition }
-import ./rules/reign { Reign }
+import ./rules/promise { Promise }
+import ./rules/reign { Refusal, Reign }
 import ./rules/terms { Terms }
 
 // Everyone's first reign has the same almanac. Later ones are drawn at random.
@@ -25,3 +29,45 @@ pub fn set_levers(bay: Bay, levers: Levers) { attempt(it => it.set_levers(bay, l
 pub fn refuse(petition: Petition) { attempt(it => it.refuse(petition)) }
 
 pub fn seal(petition: Petition, terms: Terms) { attempt(it => it.seal(petition, terms)) }
+
+// Makes a move that the steward was asked about, unless the reign has changed since the question.
+fn attempt_as_seen<E>(seen: Reign, move: pure fn(edit Reign) fails E) {
+  attempt(it => {
+    if it != seen { fail Refusal.out_of_turn }
+    move(edit it)
+  })
+}
+
+pub action play_day() {
+  skip if running
+
+  seen = copy @reign
+  clashes = seen.clashes_today()
+  notes = concerns(seen, clashes)
+  if not notes.is_empty() {
+    is_sure = await dialog.confirm(
+      "The clerk clears her throat",
+      detail: notes.join("\n\n"),
+      accept: "Play it anyway",
+      decline: "Wait",
+    )
+    if not is_sure { return }
+  }
+
+  attempt_as_seen(seen, it => it.play_day(clashes))
+}
+
+pub action beg_release(promise: Promise) {
+  skip if running
+
+  seen = copy @reign
+  village = promise.village().title
+  cost = -reckoning(promise.pledge, :released)
+  is_sure = await dialog.confirm(
+    "Beg {promise.pledge.holder.full_name} to release you?",
+    detail: "“{promise.pledge.words}”\n\nIt costs {cost} loyalty, and {village} will do it only once in your reign.",
+    accept: "Beg release",
+    decline: "Stand by it",
+  )
+  if is_sure { attempt_as_seen(seen, it => it.beg_release(promise.number)) }
+}

@@ -1,5 +1,7 @@
 // Steps that the page tests share.
-import test_tabs { BrowserTab, css }
+import json
+import test_tabs { BrowserTab, css, open_tab }
+import ./rules/reign { Reign }
 
 pub fn assemble(tab: BrowserTab, deed: Str, timing: Str, day: Str) {
   tab.click(deed)
@@ -13,3 +15,24 @@ pub fn promise(tab: BrowserTab, deed: Str, timing: Str, day: Str) {
 }
 
 pub fn loyalties(tab: BrowserTab) -> Text { tab.texts(css(".loyalty")).join(" ") }
+
+// Opens the page on a reign that's already under way.
+pub fn resume(reign: Reign) -> BrowserTab {
+  tab = open_tab("/")
+  tab.store(:local, "reign", json.encode(reign))
+  tab.reload()
+  tab
+}
+
+// It's the 3rd of Spring, and both Hob's rain and Wren's dry wedding are due. Nobody is waiting.
+pub fn wedding_morning() -> Reign {
+  var reign = Reign(1)
+  for petition in copy reign.audience { reign.seal(petition, petition.ask) }
+  for _ in 0..2 {
+    reign.play_day([])
+    reign.pass_night()
+    for petition in copy reign.audience { reign.refuse(petition) }
+  }
+
+  reign
+}

@@ -1,0 +1,94 @@
+// What the clerk tells the steward before a day is played.
+import ./bargain { refusal_cost }
+import ./calendar { Day, date, horizon }
+import ./clerk { Clash, clashes_on }
+import ./hall { opposite }
+import ./promise { Played, Promise }
+import ./reign { Reign }
+
+pub table Prospect | title: Str {
+  kept             | "Will be kept"
+  broken           | "Will be broken"
+  holding          | "Holds for today"
+  not_yet          | "Not done yet"
+  triggered        | "Will be set off"
+  lapsing          | "Will never be triggered"
+}
+
+pub data Item { promise: Promise, prospect: Prospect }
+
+// Returns the reign as this evening would find it, with the levers where they are.
+fn rehearsed(reign: Reign) -> Reign {
+  var trial = copy reign
+  trial.play_day(reign.clashes_today()) catch _ { return reign }
+  trial
+}
+
+// Returns the promises that today's levers bear on.
+pub fn agenda(reign: Reign) -> List<Item> {
+  evening = rehearsed(reign).ledger.promises
+  reign.ledger.promises.filter_map(promise => {
+    Item { promise, prospect: try prospect_of(promise, evening[promise.number - 1], reign.today()) }
+  })
+}
+
+fn prospect_of(now: Promise, evening: Promise, today: Played) -> Prospect? {
+  if not now.is_open() { return none }
+  match evening.status {
+    :ended(:kept, _) => :kept
+    :ended(:broken, _) => :broken
+    :ended(_, _) => :lapsing
+    :waiting => none
+    :active if now.status == :waiting => :triggered
+    :active if now.is_due_on(today.day) => :holding
+    :active => if now.pledge.terms.timing == :by_day { :not_yet } else { none }
+  }
+}
+
+pub fn warning(clash: Clash, today: Day) -> Text {
+  day = if clash.day == today { "Today" } else { "On the {date(clash.day)}" }
+  lever = "{clash.bay.title} {clash.setting.lever}"
+  "{day}, No. {clash.first} needs the {lever} {clash.setting.name}, "
+    + "and No. {clash.second} needs it {opposite(clash.setting).name}."
+}
+
+// Returns the first clash of each pair of active promises, from today on.
+pub fn clashes_ahead(reign: Reign) -> List<Clash> {
+  var found = List<Clash>()
+  for day in reign.day..=horizon(reign.day) {
+    for clash in clashes_on(reign.ledger.promises, day) {
+      is_known = found.any(known => known.first == clash.first and known.second == clash.second)
+      if clash.is_certain and not is_known { found.push(clash) }
+    }
+  }
+
+  found
+}
+
+// Returns all that's worth stopping the steward for, with a warning of each clash first.
+pub fn concerns(reign: Reign, clashes: [Clash]) -> List<Text> {
+  claim every clash in clashes { result.has(warning(clash, reign.day)) }
+
+  clashes.map(clash => warning(clash, reign.day)) + losses(reign)
+}
+
+fn losses(reign: Reign) -> List<Text> {
+  var notes = List<Text>()
+  for Item { promise, prospect } in agenda(reign) {
+    if prospect == :broken {
+      notes.push("You’ll break No. {promise.number}: “{promise.pledge.words}”")
+    }
+  }
+
+  for petition in reign.audience {
+    notes.push(
+      "{petition.person.full_name} is still waiting, and will take it as a refusal (−{refusal_cost})."
+    )
+  }
+
+  if rehearsed(reign).loyalties.rebel() is some(village) {
+    notes.push("{village.title} will have no loyalty left, and will depose you.")
+  }
+
+  notes
+}

@@ -1,0 +1,64 @@
+// The clerk's desk, where the day is weighed up and then played.
+import icons { Icon }
+import ../game
+import ../rules/briefing { Item, agenda, clashes_ahead, warning }
+import ../rules/promise { Promise }
+import ../rules/reign { fuel_for }
+import ./quotes { Testimony }
+import ./symbols { recipe }
+
+pub view Desk() {
+  live items = agenda(game.reign)
+  live fuel = fuel_for(game.reign.levers)
+
+  <section class="parchment desk" aria-label="The clerk’s desk">
+    <h2 class="rubric"><Icon name={icons.feather}/>"The clerk’s desk"</h2>
+    for clash in clashes_ahead(game.reign) key "{clash.first} {clash.second}" {
+      <p class="clash" class.today={clash.day == game.reign.day} role="alert">
+        <Icon name={icons.triangle_alert}/>
+        {warning(clash, game.reign.day)}
+      </p>
+    }
+    if @items.is_empty() {
+      <p class="muted">
+        "Nothing is owed today. Mind tomorrow’s cloud: it takes 3 to rain, and at 6 it thunders."
+      </p>
+    } else {
+      <p class="muted">"With the vents and furnaces as they stand:"</p>
+    }
+    for item in @items key item.promise.number { <AgendaItem item={item}/> }
+    <button
+      class="play"
+      class.primary={game.reign.audience.is_empty()}
+      aria-label="Play the day"
+      on.click={game.play_day()}
+    >
+      "Play the day"
+      if @fuel > 0 { <small>"and burn {@fuel.with_noun("sack", "sacks")}"</small> }
+    </button>
+  </section>
+}
+
+view AgendaItem(item: Item) {
+  <Testimony promise={item.promise}>
+    <b class="verdict is-{item.prospect.name}">{item.prospect.title}</b>
+    if item.prospect == :broken { <ReleaseButton promise={item.promise}/> }
+    if item.prospect is :broken | :not_yet and item.promise.pledge.terms.deed.is_weather {
+      <span class="recipe muted">{recipe(item.promise.pledge.terms.deed)}</span>
+    }
+  </Testimony>
+}
+
+pub view ReleaseButton(promise: Promise) {
+  if game.reign.phase == :morning
+      and promise.is_open()
+      and game.reign.has_favor(promise.village()) {
+    <button
+      class="small"
+      aria-label="Beg release from No. {promise.number}"
+      on.click={game.beg_release(promise)}
+    >
+      "Beg release"
+    </button>
+  }
+}

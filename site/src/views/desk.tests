@@ -1,0 +1,69 @@
+import test_tabs { css, open_tab }
+import ../playing { promise, resume, wedding_morning }
+
+with test_tabs
+
+const todays_clash = "Today, No. 1 needs the Middle vent open, and No. 2 needs it shut."
+
+test "the clerk posts a clash as soon as it's in the ledger" {
+  tab = open_tab("/")
+  promise(tab, "Rain", "By", "3rd of Spring")
+  expect tab.count(css(".clash")) == 0
+  promise(tab, "Dry weather", "Every day through", "3rd of Spring")
+  expect tab.texts(css(".clash"))
+    == ["On the 3rd of Spring, No. 1 needs the Middle vent open, and No. 2 needs it shut."]
+  expect tab.texts(css(".desk .verdict")) == ["Not done yet", "Holds for today"]
+}
+
+test "the clerk stops a day with a clash, and waiting leaves it unplayed" {
+  tab = resume(wedding_morning())
+  expect tab.texts(css(".clash")) == [todays_clash]
+  expect tab.texts(css(".desk .verdict")) == ["Will be broken", "Will be kept"]
+  tab.click("Middle vent")
+  expect tab.texts(css(".desk .verdict")) == ["Will be kept", "Will be broken"]
+
+  tab.click("Play the day")
+  expect tab.has_text(css("dialog"), todays_clash)
+  expect tab.has_text(
+    css("dialog"),
+    "You’ll break No. 2: “I will keep Underboard dry on the 3rd of Spring.”",
+  )
+  if each(true, false) { tab.click("Wait") } else { tab.press("escape") }
+  expect tab.is_visible("Play the day")
+
+  tab.click("Play the day")
+  tab.click("Play it anyway")
+  expect not tab.is_visible("Play the day")
+}
+
+test "a release costs what the page says, and clears the clash" {
+  tab = resume(wedding_morning())
+  before = tab.texts(css(".loyalty"))[2].to_int() else panic("not a number")
+  tab.click(css(".desk button", text: "Beg release"))
+  tab.click("Stand by it")
+  expect tab.count(css(".clash")) == 1
+
+  tab.click(css(".desk button", text: "Beg release"))
+  expect tab.has_text(css("dialog"), "It costs 8 loyalty, and Trencher will do it only once")
+  tab.click(css("dialog button", text: "Beg release"))
+  expect tab.count(css(".clash")) == 0 and tab.texts(css(".loyalty"))[2] == "{before - 8}"
+  tab.click("Play the day")
+  expect not tab.is_visible("Play it anyway")
+}
+
+test "the clerk mentions whoever is still waiting" {
+  tab = open_tab("/")
+  tab.click("Play the day")
+  expect tab.has_text(
+    css("dialog"),
+    "Wren Trestle is still waiting, and will take it as a refusal (−3).",
+  )
+}
+
+test "a yes doesn't play a day that another tab has changed since the question" {
+  tab = resume(wedding_morning())
+  tab.click("Play the day")
+  open_tab("/").click("Middle vent")
+  tab.click("Play it anyway")
+  expect tab.is_visible("That moment has passed, Steward.") and tab.is_visible("Play the day")
+}
