@@ -6,6 +6,7 @@ import ./scene/scene { Scene }
 import ./views/audience { Audience }
 import ./views/bays { Bays }
 import ./views/desk { Desk }
+import ./views/evening { Evening }
 import ./views/masthead { Masthead }
 
 view Page() {
@@ -30,7 +31,11 @@ view Court() {
       if game.reign.audience.first() is some(petition) {
         <Audience key={petition.id} petition={petition}/>
       }
-      if game.reign.phase == :morning { <Desk/> }
+      if game.reign.phase == :morning {
+        <Desk/>
+      } else if game.reign.diary.last() is some(entry) {
+        <Evening entry={entry}/>
+      }
     </div>
   </main>
 }

@@ -71,3 +71,5 @@ pub action beg_release(promise: Promise) {
   )
   if is_sure { attempt_as_seen(seen, it => it.beg_release(promise.number)) }
 }
+
+pub fn pass_night() { attempt(it => it.pass_night()) }

@@ -36,3 +36,8 @@ pub fn wedding_morning() -> Reign {
 
   reign
 }
+
+pub fn play_day(tab: BrowserTab) {
+  tab.click("Play the day")
+  if tab.is_visible("Play it anyway") { tab.click("Play it anyway") }
+}

@@ -1,0 +1,78 @@
+import test_tabs { css, open_tab }
+import ../playing { loyalties, play_day, promise, resume, wedding_morning }
+import ../rules/stewards { govern }
+
+with test_tabs
+
+test "brewing the rain a day early keeps both of the first promises" {
+  tab = open_tab("/")
+  promise(tab, "Rain", "By", "3rd of Spring")
+  promise(tab, "Dry weather", "On", "3rd of Spring")
+  tab.click("Middle furnace")
+  tab.click("Play the day")
+  expect tab.is_visible("5 sacks") and tab.is_disabled("Middle vent")
+
+  tab.click("Next morning")
+  expect tab.is_visible("day 2 of 24") and tab.is_disabled("1st of Spring")
+  expect tab.count(css(".drawn-middle .puff")) == 4
+  for _ in 0..2 { tab.click("Refuse (−3)") }
+  tab.click("Middle vent")
+  tab.click("Play the day")
+  expect tab.texts(css(".report q")) == ["I will bring rain to Trencher by the 3rd of Spring."]
+  expect tab.texts(css(".report .verdict")) == ["Kept +2"]
+  expect tab.texts(css(".changes li")) == ["Trencher +2"]
+
+  tab.click("Next morning")
+  expect tab.count(css(".clash")) == 0
+  play_day(tab)
+  expect tab.texts(css(".report q")) == ["I will keep Underboard dry on the 3rd of Spring."]
+  expect tab.count(css(".report .mood-pleased")) == 1
+}
+
+test "a broken promise is thrown back at the steward, and every cost is accounted for" {
+  tab = resume(wedding_morning())
+  play_day(tab)
+  tab.reload()
+  expect tab.texts(css(".report .verdict")) == ["Broken −15", "Kept +2"]
+  expect tab.texts(css(".changes li")).join(", ")
+    == "Banister −1, Threshold −1, Trencher −15, Underboard +1, Footstool −1, Cushion −1"
+  expect tab.texts(css(".news")) == [
+    "Word gets round: each broken promise costs 1 loyalty in every other village.",
+    "A wind is rising, and will carry the clouds one bay westward.",
+  ]
+}
+
+test "keeping one promise sets off another" {
+  tab = open_tab("/")
+  promise(tab, "Vent open", "By", "3rd of Spring")
+  tab.type("Condition", "If I keep my word to Hob Saltcellar (No. 1)")
+  promise(tab, "Dry weather", "On", "3rd of Spring")
+  tab.click("Middle vent")
+  expect tab.texts(css(".desk .verdict")) == ["Will be kept", "Will be set off"]
+  tab.click("Play the day")
+  expect tab.texts(css(".report .verdict")) == ["Kept +2", "Set off"]
+  expect tab.texts(css(".news")) == ["Trencher and Underboard suffered mist, at 1 loyalty each."]
+  expect loyalties(tab) == "35 35 39 37 35 35"
+}
+
+test "the tithe is a sack for every 50 loyalty in the hall" {
+  tab = resume(govern(1, :idle, until_day: 6))
+  play_day(tab)
+  total = tab.texts(css(".loyalty")).sum(text => text.to_int() else 0)
+  expect 150 <= total < 200
+  expect tab.is_visible("The villages send their tithe: 3 sacks of coal.")
+    and tab.is_visible("9 sacks")
+}
+
+test "an empty cellar lights no furnace" {
+  tab = open_tab("/")
+  for _ in 0..2 {
+    for bay in ["West", "Middle", "East"] { tab.click("{bay} furnace") }
+    expect tab.is_visible("and burn 3 sacks")
+    play_day(tab)
+    expect tab.is_visible("2 petitioners went home unheard, at 3 loyalty each.")
+    tab.click("Next morning")
+  }
+
+  expect tab.is_visible("0 sacks") and tab.is_disabled("West furnace")
+}
