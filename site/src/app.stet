@@ -8,6 +8,7 @@ import ./views/bays { Bays }
 import ./views/desk { Desk }
 import ./views/evening { Evening }
 import ./views/masthead { Masthead }
+import ./views/planner { Planner }
 
 view Page() {
   <div class="page light">
@@ -26,6 +27,7 @@ view Court() {
         <Scene played={game.reign.today()} is_evening={game.reign.phase != :morning}/>
       </div>
       <Bays/>
+      <Planner/>
     </div>
     <div class="desk-side" tabindex="-1">
       if game.reign.audience.first() is some(petition) {

@@ -40,6 +40,8 @@ fn first_clashes(reign: Reign, promise: Promise) -> List<Clash> {
   var found = List<Clash>()
   for day in reign.day..=promise.pledge.terms.deadline {
     for clash in clashes_with(reign.ledger.promises, promise, day) {
+      // A promise that's waiting for its condition can't bind before tomorrow.
+      if day == reign.day and not clash.is_certain { continue }
       if not found.any(known => known.first == clash.first) { found.push(clash) }
     }
   }

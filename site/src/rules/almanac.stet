@@ -1,0 +1,34 @@
+// The days ahead, with what's owed in each bay.
+import ./calendar { Day, horizon }
+import ./clerk { clashes_on }
+import ./hall { Bay, ByBay, by_bay }
+import ./promise { Promise }
+import ./reign { Reign }
+import ./weather { Wind, wind_on }
+
+pub data Slot { owed: List<Promise>, has_clash: Bool }
+pub data Leaf { key day: Day, wind: Wind, slots: ByBay<Slot> }
+
+pub fn days_ahead(reign: Reign) -> List<Leaf> {
+  var leaves = List<Leaf>()
+  for day in reign.ledger.days_played + 1..=horizon(reign.day) {
+    leaves.push(Leaf {
+      day,
+      wind: wind_on(reign.seed, day),
+      slots: by_bay(bay => slot(reign, bay, day)),
+    })
+  }
+
+  leaves
+}
+
+// A promise that's still waiting can't bind on the very next day to be played.
+fn slot(reign: Reign, bay: Bay, day: Day) -> Slot {
+  is_next = day == reign.ledger.days_played + 1
+  owed = reign.ledger.promises.filter(promise => {
+    can_bind = promise.status == :active or (promise.status == :waiting and not is_next)
+    can_bind and promise.bay() == bay and promise.is_due_on(day)
+  })
+
+  Slot { owed, has_clash: clashes_on(owed, day).any(clash => clash.is_certain) }
+}

@@ -1,0 +1,36 @@
+import test_tabs { css, open_tab }
+import ../playing { assemble, play_day, promise, resume, wedding_morning }
+
+with test_tabs
+
+test "each promise is marked in its bay on the days that it's owed" {
+  tab = open_tab("/")
+  promise(tab, "Rain", "By", "3rd of Spring")
+  promise(tab, "Dry weather", "Every day through", "4th of Spring")
+  expect tab.texts(css(".in-middle .mark")) == ["2", "2", "1", "2", "2"]
+  expect tab.count(css(".mark")) == 5
+  expect tab.count(css(".clashing")) == 1 and tab.count(css(".day-3 .in-middle.clashing")) == 1
+}
+
+test "a promise that's waiting is penciled in from tomorrow, and isn't yet a clash" {
+  tab = open_tab("/")
+  promise(tab, "Vent open", "Every day through", "2nd of Spring")
+  tab.type("Condition", "If rain falls on Banister")
+  assemble(tab, "Dry weather", "Every day through", "3rd of Spring")
+  expect tab.texts(css(".caution")) == [
+    "The clerk: On the 2nd of Spring, No. 1 needs the Middle vent open, and this needs it shut. It all hangs on a condition.",
+  ]
+  tab.click("Seal the promise")
+  expect tab.texts(css(".day-1 .mark")) == ["1"] and tab.texts(css(".mark.waiting")) == ["2", "2"]
+  expect tab.count(css(".clashing")) == 0
+}
+
+test "the wind blows on the night that the almanac gives" {
+  tab = resume(wedding_morning())
+  expect tab.texts(css(".day-3 .wind")) == ["← west"]
+    and tab.texts(css(".day-7 .wind")) == ["east →"]
+  tab.click("West vent")
+  play_day(tab)
+  tab.click("Next morning")
+  expect ["west", "middle", "east"].map(bay => tab.count(css(".drawn-{bay} .puff"))) == [5, 4, 0]
+}
