@@ -7,6 +7,7 @@ import ./views/audience { Audience }
 import ./views/bays { Bays }
 import ./views/desk { Desk }
 import ./views/evening { Evening }
+import ./views/ledger_table { LedgerTable }
 import ./views/masthead { Masthead }
 import ./views/planner { Planner }
 
@@ -28,6 +29,7 @@ view Court() {
       </div>
       <Bays/>
       <Planner/>
+      <LedgerTable/>
     </div>
     <div class="desk-side" tabindex="-1">
       if game.reign.audience.first() is some(petition) {
