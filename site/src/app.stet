@@ -5,6 +5,7 @@ import ./game
 import ./scene/scene { Scene }
 import ./views/audience { Audience }
 import ./views/bays { Bays }
+import ./views/chronicle { Chronicle }
 import ./views/desk { Desk }
 import ./views/evening { Evening }
 import ./views/ledger_table { LedgerTable }
@@ -14,7 +15,7 @@ import ./views/planner { Planner }
 view Page() {
   <div class="page light">
     <Masthead/>
-    <Court/>
+    if game.reign.phase is :over(fate) { <Chronicle fate={fate}/> } else { <Court/> }
     <dialog.ConfirmDialog/>
     <toasts.ToastList/>
     <tooltips.Tooltips/>

@@ -73,3 +73,22 @@ pub action beg_release(promise: Promise) {
 }
 
 pub fn pass_night() { attempt(it => it.pass_night()) }
+
+pub action abdicate() {
+  skip if running
+
+  seen = copy @reign
+  is_sure = await dialog.confirm(
+    "Give up the keys?",
+    detail: "Your reign ends today, and every active promise is broken.",
+    accept: "Give them up",
+    decline: "Stay",
+    is_destructive: true,
+  )
+  if is_sure { attempt_as_seen(seen, it => it.abdicate()) }
+}
+
+pub fn begin_again() {
+  seed = Random.below(1_000_000_000)
+  attempt_as_seen(copy @reign, it => it = Reign(seed))
+}

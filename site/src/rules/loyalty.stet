@@ -32,6 +32,13 @@ pub fn Loyalties.reckon(edit self, played: Played, ended: [Promise]) {
   }
 }
 
+// Leaving office doesn't let a steward keep the loyalty that unkept promises bought.
+pub fn Loyalties.reckon_desertion(edit self, abandoned: [Promise]) {
+  for village in Village.all {
+    @shift(village, abandoned.sum(promise => effect_on(village, promise)))
+  }
+}
+
 fn effect_on(village: Village, promise: Promise) -> Int {
   ending = promise.ending() else return 0
   if promise.village() == village { return reckoning(promise.pledge, ending) }

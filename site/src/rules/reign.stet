@@ -201,7 +201,9 @@ pub fn Reign.abdicate(edit self) {
 }
 
 fn Reign.finish(edit self, fate: Fate) {
+  left_open = @ledger.promises.filter(promise => promise.is_open()).map(promise => promise.number)
   @ledger.close(@day)
+  @loyalties.reckon_desertion(@ledger.promises.filter(promise => left_open.has(promise.number)))
   @audience.clear()
   @phase = :over(fate)
 }

@@ -18,6 +18,9 @@ pub view Masthead() {
           "of coal"
         </span>
       </p>
+      <button class="small" disabled={game.reign.phase != :morning} on.click={game.abdicate()}>
+        "Abdicate"
+      </button>
     }
   </header>
 }

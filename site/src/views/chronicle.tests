@@ -1,0 +1,64 @@
+import test_tabs { css, open_tab }
+import ../playing { loyalties, play_day, promise, resume, wedding_morning }
+import ../rules/stewards { govern }
+
+with test_tabs
+
+test "the chronicle quotes each promise, and says how it ended" {
+  tab = resume(wedding_morning())
+  play_day(tab)
+  tab.click("Next morning")
+  tab.click("Abdicate")
+  tab.click("Give them up")
+  expect tab.texts(css(".tallies li")) == ["1 Kept", "1 Broken", "0 Released", "0 Never triggered"]
+  expect tab.is_visible("Steward the Sparing")
+  expect tab.has_text(css(".account"), "On the 4th of Spring, you left the keys")
+  expect tab.has_text(css(".account"), "You made 2 promises, and turned away 3 petitioners.")
+  expect tab.texts(css(".chapter-spring .verdict")) == ["Broken", "Kept"]
+  expect tab.texts(css("q")) == [
+    "I will bring rain to Trencher by the 3rd of Spring.",
+    "I will keep Underboard dry on the 3rd of Spring.",
+  ]
+}
+
+test "abdicating breaks what's owed, and a new reign starts clean" {
+  tab = open_tab("/")
+  promise(tab, "Rain", "By", "3rd of Spring")
+  tab.click("Abdicate")
+  tab.click("Stay")
+  tab.click("Abdicate")
+  tab.click("Give them up")
+  expect tab.is_visible("Steward the Forsworn")
+  expect tab.texts(css(".memorials small")) == [34, 34, 26, 34, 34, 34].map(n => "loyalty {n}")
+
+  tab.click("Keep a copy")
+  expect tab.downloads()[0]
+    .text()
+    .contains(
+      "No. 1, to Hob Saltcellar: “I will bring rain to Trencher by the 3rd of Spring.”\nBroken, 1st of Spring."
+    )
+
+  tab.click("Begin a new reign")
+  expect tab.is_visible("You’ve promised nothing.") and loyalties(tab) == "35 35 35 35 35 35"
+}
+
+test "the last day of winter leads to the chronicle of the whole year" {
+  tab = resume(govern(1, :careful, until_day: 24))
+  play_day(tab)
+  tab.click("Read the chronicle")
+  expect tab.has_text(css(".account"), "for a full year")
+  expect Season.all.all(season => tab.count(css(".chapter-{season.name} q")) == 9)
+  stamps = Ending.all.map(ending => "{tab.count(css(".verdict.is-{ending.name}"))}")
+  expect tab.texts(css(".tallies b")) == stamps
+}
+
+test "the clerk sees a revolt coming, and the chronicle records it" {
+  tab = resume(govern(1, :glib, until_day: govern(1, :glib).day))
+  tab.click("Play the day")
+  expect tab.has_text(css("dialog"), "will have no loyalty left, and will depose you.")
+  tab.click("Play it anyway")
+  rebel = Village.all[tab.texts(css(".loyalty")).find("0") else panic("no village is at 0")]
+  tab.click("Read the chronicle")
+  expect tab.has_text(css(".account"), "{rebel.title} rose against you")
+  expect tab.has_text(css(".memorials"), "{rebel.title} burns you in effigy")
+}
