@@ -8,6 +8,7 @@ import ../rules/history { account, as_text, chapter, epithet, memorial, tally }
 import ../rules/promise { Ending }
 import ../rules/reign { Fate }
 import ./quotes { Testimony }
+import ./tapestry { Tapestry }
 
 pub view Chronicle(fate: Fate) {
   <main class="parchment chronicle">
@@ -21,6 +22,7 @@ pub view Chronicle(fate: Fate) {
         <li class="is-{ending.name}"><b>"{tally(game.reign, ending)}"</b> " {ending.title}"</li>
       }
     </ul>
+    <Tapestry/>
     <ul class="bare memorials">
       for village in Village.all {
         loyalty = game.reign.loyalties.at(village)

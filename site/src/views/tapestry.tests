@@ -1,0 +1,38 @@
+import test_tabs { css, open_tab }
+import ../playing { play_day, promise }
+import ../rules/stewards { govern }
+
+test "threads and weather are woven at the days when they happened" with test_tabs {
+  tab = open_tab("/")
+  promise(tab, "Rain", "On", "2nd of Spring")
+  tab.type("Condition", "If I break my word to Hob Saltcellar (No. 1)")
+  promise(tab, "Dry weather", "On", "3rd of Spring")
+  tab.click("West vent")
+  for _ in 0..3 {
+    play_day(tab)
+    tab.click("Next morning")
+  }
+
+  tab.click("Abdicate")
+  tab.click("Give them up")
+
+  // The first three days are at 83, 121 and 159, and the Middle bay's lanes at 100 and 128.
+  expect tab.attribute(css(".strand-1.is-broken .taut"), "x1") == "83"
+  expect tab.attribute(css(".strand-1 .taut"), "x2") == "121"
+  expect tab.attribute(css(".strand-2.is-kept .slack"), "x2") == "121"
+  expect tab.attribute(css(".strand-2 .taut"), "x2") == "159"
+  expect tab.attribute(css(".stitch"), "d") == "M121 100C155 100 87 128 121 128"
+  expect tab.count(css(".sky")) == 9 and tab.count(css(".band-west .woven-rain")) == 1
+  expect tab.count(css(".band-middle .woven-overcast")) == 1
+}
+
+test "every promise has a thread, and no two of them overlap" {
+  promises = govern(each(0..4), :glib).ledger.promises
+  threads = weave(promises).threads
+  expect threads.size == promises.size
+  for i, thread in threads {
+    expect threads[..i].all(
+      other => other.lane != thread.lane or other.ended_on < thread.promise.made_on
+    )
+  }
+}
