@@ -8,6 +8,7 @@ import ./views/bays { Bays }
 import ./views/chronicle { Chronicle }
 import ./views/desk { Desk }
 import ./views/evening { Evening }
+import ./views/handbook { Welcome }
 import ./views/ledger_table { LedgerTable }
 import ./views/masthead { Masthead }
 import ./views/planner { Planner }
@@ -33,6 +34,7 @@ view Court() {
       <LedgerTable/>
     </div>
     <div class="desk-side" tabindex="-1">
+      if game.reign.ledger.days_played == 0 { <Welcome/> }
       if game.reign.audience.first() is some(petition) {
         <Audience key={petition.id} petition={petition}/>
       }

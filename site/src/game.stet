@@ -16,6 +16,7 @@ const first_seed = 1
 live saved = storage.slot("reign", Reign(first_seed))
 
 pub live reign = @saved.value
+pub live is_save_unreadable = @saved.is_unreadable
 
 // The page only offers moves that are allowed, so one that's refused was overtaken in another tab.
 fn attempt<E>(move: pure fn(edit Reign) fails E) {

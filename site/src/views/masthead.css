@@ -13,3 +13,4 @@ p { display: flex; gap: 0.4rem; align-items: center; }
 span { color: var(--moonlight); }
 button { border: 1px solid var(--dusk-edge); background: var(--dusk); color: var(--parchment); }
 button:enabled:hover { border-color: var(--gold); }
+.buttons { display: flex; gap: 0.4rem; }

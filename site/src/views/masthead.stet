@@ -1,8 +1,11 @@
 import icons { Icon }
 import ../game
 import ../rules/calendar { date, last_day }
+import ./handbook { Handbook }
 
 pub view Masthead() {
+  var is_reading = false
+
   <header>
     <h1>"Steward " <i>"of the"</i> " Great Hall"</h1>
     if game.reign.phase is not :over(_) {
@@ -18,9 +21,17 @@ pub view Masthead() {
           "of coal"
         </span>
       </p>
-      <button class="small" disabled={game.reign.phase != :morning} on.click={game.abdicate()}>
-        "Abdicate"
-      </button>
     }
+    <div class="buttons">
+      <button class="small" on.click={@is_reading = true}>
+        <Icon name={icons.book_open}/>"Handbook"
+      </button>
+      if game.reign.phase is not :over(_) {
+        <button class="small" disabled={game.reign.phase != :morning} on.click={game.abdicate()}>
+          "Abdicate"
+        </button>
+      }
+    </div>
   </header>
+  if @is_reading { <Handbook on.close={@is_reading = false}/> }
 }

@@ -30,7 +30,7 @@ pub fn signed(number: Int) -> Text {
 }
 
 pub table recipe(deed: Deed) -> Str {
-  :rain     => "Open the vent on a cloud of 3 or more. In winter, light the furnace too."
+  :rain     => "Open the vent on a cloud of 3 or more, with the furnace lit if it’s winter. To thicken a cloud, light the furnace the day before."
   :dry      => "Keep the vent shut, with a cloud of 5 or less."
   :warmth   => "Light the furnace, and keep the vent shut."
   :sunshine => "Keep the vent shut and the furnace cold, with a cloud of 2 or less."

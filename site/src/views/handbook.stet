@@ -1,0 +1,79 @@
+// What a new steward is told.
+import icons { Icon }
+import widgets/dialog
+import ../game
+import ../rules/bargain { gossip_cost, refusal_cost }
+import ../rules/calendar { Season }
+import ../rules/loyalty { loyalty_per_sack }
+import ../rules/terms { Deed }
+import ../rules/weather { Air, Sky, full_cloud, steam }
+import ./symbols { deed_icon, recipe }
+
+pub view Welcome() {
+  <p class="welcome">
+    if game.is_save_unreadable {
+      "The record of your last reign couldn’t be read, so this is a new one. "
+    }
+    if game.reign.audience.is_empty() {
+      <b>"Now try the vents and furnaces. "</b>
+      "The hall shows the weather that they’ll make, and nothing counts until you play the day."
+    } else {
+      <b>"This room is so vast that it has weather, "</b>
+      "and for one year the weather is your job. A promise buys loyalty today, but it always comes due."
+    }
+  </p>
+}
+
+pub view Handbook(on.close) {
+  <dialog.Dialog class="handbook" aria-label="The steward’s handbook" on.close={on.close()}>
+    <header>
+      <h2>"The steward’s handbook"</h2>
+      <button class="small" on.click={on.close()}>"Close"</button>
+    </header>
+    <div class="pages"><WeatherPage/><PromisesPage/></div>
+  </dialog.Dialog>
+}
+
+view WeatherPage() {
+  damp = Season.all.map(season => "{season.damp} in {season.name}").join(", ")
+
+  <section>
+    <h3 class="rubric">"Making weather"</h3>
+    for deed in Deed.all if deed.is_weather {
+      <p><b><Icon name={deed_icon(deed)}/>" {deed.title}. "</b> {recipe(deed)}</p>
+    }
+    <h3 class="rubric">"Overnight"</h3>
+    <p>
+      "An open vent or a thunderstorm spends the day’s cloud. Then more gathers: {damp}, and {steam} more over a lit furnace. "
+      "A wind moves every cloud one bay along. By morning, the vents are shut and the furnaces cold."
+    </p>
+  </section>
+}
+
+view PromisesPage() {
+  <section>
+    <h3 class="rubric">"Giving your word"</h3>
+    <p>
+      "A ★ marks what was asked for. You can offer another day, other weather, or just a lever, for less loyalty. "
+      "A refusal costs {refusal_cost}."
+    </p>
+    <p>
+      "A promise with a condition binds you from the morning after that comes true. "
+      "If it never does, you lose the loyalty that it bought. "
+      "A condition that nobody asked for buys half as much, and costs extra if it lapses."
+    </p>
+    <p>
+      "Breaking a promise costs more than twice what it bought, and {gossip_cost} in every other village. "
+      "Each village will release you from one promise, if you beg."
+    </p>
+    <h3 class="rubric">"Keeping your post"</h3>
+    <p>
+      "Opening a vent on a thin cloud makes mist, which costs {Sky.mist.hardship} loyalty in both villages below. "
+      "Frost costs {Air.freezing.hardship}. A cloud of {full_cloud} under a shut vent thunders, and costs {Sky.thunder.hardship}."
+    </p>
+    <p>
+      "Between seasons, you’re sent a sack of coal for every {loyalty_per_sack} loyalty in the hall. "
+      "A village that ends a day with no loyalty deposes you."
+    </p>
+  </section>
+}

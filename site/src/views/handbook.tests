@@ -1,0 +1,30 @@
+import test_tabs { css, open_tab }
+import ../playing { play_day }
+
+with test_tabs
+
+test "the welcome leads from the petitions to the levers, and goes after the first day" {
+  tab = open_tab("/")
+  expect tab.has_text(css(".welcome"), "so vast that it has weather")
+  for _ in 0..2 { tab.click("Refuse (−3)") }
+  expect tab.has_text(css(".welcome"), "Now try the vents and furnaces.")
+  play_day(tab)
+  expect tab.count(css(".welcome")) == 0
+}
+
+test "reading the handbook leaves a half-made promise as it was" {
+  tab = open_tab("/")
+  tab.click("Rain")
+  tab.click("Handbook")
+  expect tab.has_text(css("dialog"), "1 in spring, 0 in summer, 2 in autumn, 1 in winter")
+  tab.click("Close")
+  tab.click("2nd of Spring")
+  expect tab.texts(css(".draft q")) == ["I will bring rain to Trencher by the 2nd of Spring."]
+}
+
+test "a damaged save starts a new reign, and says so" {
+  tab = open_tab("/")
+  tab.store(:local, "reign", `{"day":99}`)
+  tab.reload()
+  expect tab.has_text(css(".welcome"), "couldn’t be read") and tab.is_visible("day 1 of 24")
+}
