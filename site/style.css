@@ -28,6 +28,7 @@
   --popover: var(--parchment);
   --foreground: var(--ink);
   --muted-foreground: var(--faded-ink);
+  --primary-text: #8a2622;
   --secondary: #e6d6ae;
   --muted: #ecdfbe;
   --accent: #ecdfbe;
@@ -42,6 +43,7 @@ body {
 }
 
 h1, h2, h3, p { margin: 0; }
+[tabindex="-1"] { outline: none; }
 q { font-style: italic; }
 
 .parchment {
@@ -82,6 +84,11 @@ dialog.confirm p { color: var(--ink); white-space: pre-line; }
 
 .bare { margin: 0; padding: 0; list-style: none; }
 .bare > li { margin: 0; }
+
+/* The hall stays at the top of a phone's screen, so nothing should be scrolled to behind it. */
+@media (max-width: 30rem) and (min-height: 42rem) {
+  html { scroll-padding-top: 56vw; }
+}
 
 @media (prefers-reduced-motion: reduce) {
   * { animation: none !important; transition: none !important; }

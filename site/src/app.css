@@ -16,3 +16,7 @@
   .court { grid-template-columns: minmax(0, 1fr); gap: 0.6rem; }
   .hall-side, .desk-side { display: contents; }
 }
+
+@media (max-width: 30rem) and (min-height: 42rem) {
+  .picture { position: sticky; top: 0; z-index: 5; box-shadow: 0 4px 12px #000a; }
+}

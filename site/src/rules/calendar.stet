@@ -29,7 +29,7 @@ pub table horizon(today: Day) -> Day {
   else   => last_day
 }
 
-table ordinal(number: Int) -> Text {
+pub table ordinal(number: Int) -> Text {
   1    => "1st"
   2    => "2nd"
   3    => "3rd"

@@ -25,7 +25,7 @@ pub proof fn the_tallies_count_each_promise_once(reign: Reign) {
 pub table Epithet | title: Str       | judgment: Str {
   silent          | "the Silent"     | "No word of yours was ever broken, since none was ever given."
   forsworn        | "the Forsworn"   | "A cloud that promises rain and drifts away is still called a steward."
-  slippery        | "the Slippery"   | "Children in the hall are taught to listen for your “if”."
+  slippery        | "the Slippery"   | "Somehow, little that you promised ever had to be done."
   sparing         | "the Sparing"    | "You gave your word as if it were the last sack of coal."
   unbroken        | "the Unbroken"   | "People who have to swear to something now swear by you."
   steadfast       | "the Steadfast"  | "Your word was good, as near as the weather allows."
@@ -51,9 +51,13 @@ pub fn account(reign: Reign, fate: Fate) -> Text {
     :abdicated => "On the {date(reign.day)}, you left the keys under the Doormat and slipped away."
   }
 
-  made = reign.ledger.promises.size.with_noun("promise", "promises")
-  refused = reign.refusals.with_noun("petitioner", "petitioners")
+  made = counted(reign.ledger.promises.size, "promise")
+  refused = counted(reign.refusals, "petitioner")
   "{end} You made {made}, and turned away {refused}. {epithet(reign).judgment}"
+}
+
+fn counted(count: Int, noun: Str) -> Text {
+  if count == 0 { "no {noun}s" } else { count.with_noun(noun, "{noun}s") }
 }
 
 pub table memorial(loyalty: Int) -> Str {

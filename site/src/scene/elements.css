@@ -10,7 +10,7 @@
 }
 
 .wash { opacity: 0; transition: opacity 0.8s; }
-.wash.showing { opacity: 1; }
+.wash.showing { opacity: calc(1 - var(--nightfall)); }
 .steam { animation: rise 4.2s linear infinite; }
 .rain line { stroke: #bfe3ff; stroke-width: 2.2; stroke-linecap: round; animation: fall 0.45s linear infinite; }
 .snow circle { fill: #fff; animation: fall 2.6s linear infinite; }

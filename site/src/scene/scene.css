@@ -2,6 +2,7 @@
 .scene {
   display: block;
   width: 100%;
+  --plaster: #f3e4c4;
   --lamp: #4a3540;
   --orb: #fff3c4;
   --nightfall: 0;
@@ -11,7 +12,14 @@
 .season-summer { --outdoors: #f5d98a; --leaves: #4f9a4c; }
 .season-autumn { --outdoors: #dfa072; --leaves: #dd8434; }
 .season-winter { --outdoors: #c6d3e8; --leaves: #a5b8b4; }
-.scene.evening { --outdoors: #3b3a78; --lamp: #ffe07a; --orb: #e6e8f7; --nightfall: 0.45; }
+
+.scene.evening {
+  --outdoors: #4b4590;
+  --plaster: #7d6c8c;
+  --lamp: #ffe98a;
+  --orb: #e6e8f7;
+  --nightfall: 0.45;
+}
 
 .sky-sunshine { --wall: #a08f9a; }
 .sky-haze { --wall: #96777f; }

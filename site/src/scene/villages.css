@@ -1,4 +1,4 @@
-.plaster { fill: #f3e4c4; stroke: #4a354055; }
+.plaster { fill: var(--plaster); stroke: #4a354055; transition: fill 1s; }
 .roof { fill: var(--snow-cap, currentColor); stroke: #2a1c2c88; transition: fill 1.5s; }
 .lamp { fill: var(--lamp); transition: fill 1s; }
 

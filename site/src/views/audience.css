@@ -1,4 +1,4 @@
-.audience { order: 1; gap: 0.5rem; outline: none; animation: arrive 0.35s ease-out; }
+.audience { order: 1; gap: 0.5rem; animation: arrive 0.35s ease-out; }
 header { display: flex; gap: 0.8rem; align-items: center; --portrait-size: 4.2rem; }
 h2 { font-size: 1.35rem; line-height: 1.15; }
 .speech { font-size: 1.05rem; }

@@ -12,14 +12,9 @@ pub view Audience(petition: Petition) {
   live last_promise = last_promise_to(@person, game.reign.ledger)
   live others = game.reign.audience.size - 1
 
-  // Each petitioner takes the focus, except the first, who'd scroll the hall off a phone's screen.
-  <section
-    class="parchment audience"
-    aria-label="Petition"
-    tabindex="-1"
-    autofocus={petition.id > 0}
-  >
-    <header>
+  <section class="parchment audience" aria-label="Petition">
+    // Each petitioner takes the focus, except the first, who comes after the welcome.
+    <header tabindex="-1" autofocus={petition.id > 0}>
       <Portrait person={@person} mood={mood_of(@last_promise?.status else :active)}/>
       <div>
         <p class="rubric">

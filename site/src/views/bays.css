@@ -55,6 +55,7 @@ button:enabled:hover { border-color: var(--gold); }
 
 @container (max-width: 14.5rem) {
   .forecast, button { font-size: 0.85rem; }
+  .cloud span { display: block; }
   .levers :global(svg), .forecast :global(svg) { display: none; }
 }
 

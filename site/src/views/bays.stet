@@ -24,6 +24,7 @@ pub view Bays() {
 }
 
 fn weight(cloud: Cloud) -> Text {
+  if cloud == 0 { return "0 (clear)" }
   if cloud == full_cloud { return "{cloud} (full)" }
   if cloud >= heavy_cloud { "{cloud} (heavy)" } else { "{cloud} (thin)" }
 }

@@ -8,7 +8,7 @@
 }
 
 header { display: grid; gap: 0.4rem; justify-items: center; text-align: center; }
-header h2 { outline: none; font-size: clamp(2rem, 6vw, 3.6rem); font-style: italic; line-height: 1.1; }
+header h2 { font-size: clamp(2rem, 6vw, 3.6rem); font-style: italic; line-height: 1.1; }
 .account { max-width: 40rem; font-size: 1.15rem; }
 .tallies, .actions { display: flex; flex-wrap: wrap; gap: 0.6rem; justify-content: center; }
 .tallies li { width: 7.5rem; text-align: center; }

@@ -16,7 +16,9 @@ pub view Evening(entry: Entry) {
   live news = tidings(game.reign, entry)
 
   <section class="parchment report" aria-label="The evening’s report">
-    <h2 class="rubric"><Icon name={icons.moon_star}/>"Evening, {date(@day)}"</h2>
+    <h2 class="rubric" tabindex="-1" autofocus>
+      <Icon name={icons.moon_star}/>"Evening, {date(@day)}"
+    </h2>
     for promise in @settled {
       ending = promise.ending() else continue
       <Testimony promise={promise}>
@@ -33,7 +35,7 @@ pub view Evening(entry: Entry) {
       <p class="news">"A quiet day. The lamps are lit from the Stair to the Throne."</p>
     }
     <Changes entry={entry}/>
-    <button class="primary" autofocus on.click={game.pass_night()}>
+    <button class="primary" on.click={game.pass_night()}>
       if game.reign.fate_tonight() is none { "Next morning" } else { "Read the chronicle" }
     </button>
   </section>

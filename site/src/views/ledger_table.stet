@@ -2,11 +2,10 @@
 import fields
 import extra/data_table
 import ../game
-import ../rules/calendar { Day, date }
 import ../rules/promise { Promise }
 import ./desk { ReleaseButton }
 
-data Line { number: Int, holder: Text, village: Text, words: Text, deadline: Day, standing: Text }
+data Line { number: Int, holder: Text, village: Text, words: Text, standing: Text }
 pub Line is fields.Fields
 
 fn line_for(promise: Promise) -> Line {
@@ -15,7 +14,6 @@ fn line_for(promise: Promise) -> Line {
     holder: promise.pledge.holder.full_name,
     village: promise.village().title,
     words: promise.pledge.words,
-    deadline: promise.pledge.terms.deadline,
     standing: match promise.status {
       :waiting => "Waiting"
       :active => "Active"
@@ -34,7 +32,6 @@ pub view LedgerTable() {
     data_table.column("number", "No.", cell_class: "card-top"),
     data_table.column("holder", "To", cell_class: "card-top", also_shows: ["village"]),
     data_table.column("words", "Your words", sortable: false, cell_class: "wrap"),
-    data_table.column("deadline", "Due", cell_class: "wide-only"),
     data_table.column("standing", "Standing"),
   ]
   live table =
@@ -53,7 +50,6 @@ pub view LedgerTable() {
         match field {
           "holder" => <div>{line.holder} " " <small class="muted">{line.village}</small></div>
           "words" => <q>{line.words}</q>
-          "deadline" => "{date(line.deadline)}"
           "standing" => <div class="outcome">
             <b class="verdict is-{promise.ending()?.name else line.standing.lower_ascii()}">
               {line.standing}

@@ -3,7 +3,7 @@
   grid-template: repeat(5, minmax(1.65rem, auto)) / 5.4rem;
   grid-auto-columns: minmax(3.3rem, auto);
   grid-auto-flow: column;
-  order: 4;
+  order: 2;
   overflow-x: auto;
   border: 1px solid var(--dusk-edge);
   border-radius: var(--radius);

@@ -2,7 +2,7 @@
 import icons { Icon }
 import ../game
 import ../rules/almanac { Leaf, days_ahead }
-import ../rules/calendar { date, day_of_season, season_of }
+import ../rules/calendar { date, day_of_season, ordinal, season_of }
 import ../rules/hall { Bay }
 import ../rules/promise { Promise }
 import ../scene/villages { livery }
@@ -36,8 +36,10 @@ view DayColumn(leaf: Leaf) {
     <b>
       if @is_today {
         "Today"
+      } else if day_of_season(leaf.day) == 1 {
+        {season_of(leaf.day).title}
       } else {
-        "{season_of(leaf.day).title.first_bytes(3)} {day_of_season(leaf.day)}"
+        {ordinal(day_of_season(leaf.day))}
       }
     </b>
     for bay in Bay.all {

@@ -41,6 +41,8 @@ select { flex: 1; width: 0; min-height: 2rem; padding-block: 0; font-size: 0.95r
   text-shadow: 0 0 2px #fff, 0 0 2px #fff;
 }
 
+.asked[aria-pressed="true"]::after { color: var(--gold); text-shadow: 0 0 2px #000; }
+
 .draft {
   display: grid;
   gap: 0.25rem;
