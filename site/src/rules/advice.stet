@@ -49,21 +49,19 @@ fn first_clashes(reign: Reign, promise: Promise) -> List<Clash> {
   found
 }
 
-fn clash_caution(clash: Clash, trial: Reign) -> Text {
-  can_be_early = [clash.first, clash.second].any(
-    number => trial.ledger.promises[number - 1].pledge.terms.timing == :by_day
-  )
-  way_out = if not clash.is_certain {
-    " It all hangs on a condition."
-  } else if can_be_early {
-    " You could do one of them sooner."
-  } else {
-    ""
-  }
+fn way_out(clash: Clash, trial: Reign) -> Text {
+  if not clash.is_certain { return " It all hangs on a condition." }
 
+  promises = trial.ledger.promises
+  timings = [clash.first, clash.second].map(number => promises[number - 1].pledge.terms.timing)
+  has_spare_day = clash.day > trial.day and timings.has(:by_day) and not timings.has(:daily)
+  if has_spare_day { " You could do one of them sooner." } else { "" }
+}
+
+fn clash_caution(clash: Clash, trial: Reign) -> Text {
   lever = "{clash.bay.title} {clash.setting.lever}"
   "On the {date(clash.day)}, No. {clash.first} needs the {lever} {clash.setting.name}, "
-    + "and this needs it {opposite(clash.setting).name}.{way_out}"
+    + "and this needs it {opposite(clash.setting).name}.{way_out(clash, trial)}"
 }
 
 fn obstacle(reign: Reign, promise: Promise) -> Text? {
