@@ -1,5 +1,5 @@
 import test_tabs { css, open_tab }
-import ./playing { resume }
+import ./playing { play_day, resume }
 import ./rules/stewards { govern }
 
 with test_tabs
@@ -20,4 +20,30 @@ test "the court and the chronicle both fit a phone" {
   tab.click("Abdicate")
   tab.click("Give them up")
   expect tab.is_visible("Begin a new reign") and not tab.overflows_horizontally(css("html"))
+}
+
+test "the page survives someone who presses things at random" {
+  set_time_limit(120s)
+  tab = resume(govern(2, :careful, until_day: each(1, 12, 23)))
+  expect tab.run_random_steps(40) succeeds
+}
+
+test "in a reign that's played from the page, each promise is chronicled as it was drafted" {
+  set_time_limit(120s)
+  tab = open_tab("/")
+  var drafts = List<Text>()
+  while not tab.is_visible("Begin a new reign") {
+    while tab.is_visible("Seal the promise") {
+      tab.click(css(".deeds .asked"))
+      tab.click(css(".days .asked"))
+      drafts.extend(tab.texts(css(".draft q")))
+      tab.click("Seal the promise")
+    }
+
+    play_day(tab)
+    expect tab.texts(css(".report q")).all(quotation => drafts.has(quotation))
+    tab.click(css(".report button"))
+  }
+
+  expect drafts.size > 10 and tab.texts(css("q")) == drafts
 }

@@ -1,4 +1,5 @@
 import test_tabs { css, open_tab }
+import ../playing { assemble, promise, resume, wedding_morning }
 
 with test_tabs
 
@@ -9,4 +10,41 @@ test "petitioners come one at a time, and a refusal costs their village" {
   tab.click("Refuse (−3)")
   expect tab.is_visible("Wren Trestle") and tab.is_visible("A petition")
   expect tab.texts(css(".loyalty")) == ["35", "35", "32", "35", "35", "35"]
+}
+
+test "a returning petitioner quotes the last promise that they were given" {
+  var reign = wedding_morning()
+  while reign.audience.first()?.person != :hob {
+    if reign.audience.first() is some(petition) {
+      reign.seal(copy petition, copy petition.ask)
+    } else {
+      reign.play_day(reign.clashes_today())
+      reign.pass_night()
+    }
+  }
+
+  tab = resume(reign)
+  expect tab.texts(css(".audience q")) == ["I will bring rain to Trencher by the 3rd of Spring."]
+  expect tab.count(css(".audience .mood-angry")) == 1
+}
+
+test "a half-made promise can't be sealed once the one that it hangs on is released" {
+  tab = open_tab("/")
+  promise(tab, "Rain", "By", "3rd of Spring")
+  tab.type("Condition", "If I keep my word to Hob Saltcellar (No. 1)")
+  assemble(tab, "Dry weather", "On", "3rd of Spring")
+  tab.click("Beg release from No. 1")
+  tab.click(css("dialog button", text: "Beg release"))
+  expect tab.is_visible("That promise has ended. Choose another condition.")
+  expect tab.is_disabled("Seal the promise")
+
+  tab.type("Condition", "Come what may ★")
+  expect tab.texts(css(".draft q")) == ["I will keep Underboard dry on the 3rd of Spring."]
+}
+
+test "a half-made promise isn't carried over when another tab answers its petitioner" {
+  (tab, other) = (open_tab("/"), open_tab("/"))
+  assemble(tab, "Rain", "By", "3rd of Spring")
+  other.click("Refuse (−3)")
+  expect tab.is_visible("Wren Trestle") and tab.is_visible("Choose a deed and a day.")
 }
