@@ -13,6 +13,9 @@ import ./views/ledger_table { LedgerTable }
 import ./views/masthead { Masthead }
 import ./views/planner { Planner }
 
+// A day with a clash is played only after the steward has said yes to the clerk.
+claim before game.commit_day(_, heard) { heard.is_empty() or dialog.confirm returned true }
+
 view Page() {
   <div class="page light">
     <Masthead/>

@@ -4,6 +4,7 @@ import widgets/dialog
 import widgets/toasts
 import ./rules/bargain { reckoning }
 import ./rules/briefing { concerns }
+import ./rules/clerk { Clash }
 import ./rules/hall { Bay, Levers }
 import ./rules/petitions { Petition }
 import ./rules/promise { Promise }
@@ -55,8 +56,10 @@ pub action play_day() {
     if not is_sure { return }
   }
 
-  attempt_as_seen(seen, it => it.play_day(clashes))
+  commit_day(seen, clashes)
 }
+
+pub fn commit_day(seen: Reign, heard: [Clash]) { attempt_as_seen(seen, it => it.play_day(heard)) }
 
 pub action beg_release(promise: Promise) {
   skip if running

@@ -81,6 +81,12 @@ pub fn Reign.set_levers(edit self, bay: Bay, setting: Levers) {
 
 // Returns the pledge that these terms would make. The page shows it before it's sealed.
 pub fn Reign.draft(self, petition: Petition, terms: Terms) -> Pledge? {
+  claim if result is some(pledge) {
+    pledge.holder == petition.person
+      and pledge.terms == terms
+      and pledge.words == sentence(terms, petition.person.village, @ledger)
+  }
+
   Pledge {
     holder: petition.person,
     terms,
