@@ -1,4 +1,6 @@
 import test_tabs { css, open_tab }
+import ../playing { resume }
+import ../rules/stewards { govern }
 
 with test_tabs
 
@@ -27,4 +29,24 @@ test "a lever goes back when it's pressed again, and stays put through a reload"
   tab.click("West vent")
   tab.reload()
   expect tab.texts(css(".bay-west button")) == ["Vent shut", "Furnace lit"]
+}
+
+test "snow, frost and thunder are drawn in the bays that have them" {
+  winter = resume(govern(1, :careful, until_day: 22))
+  winter.click("West vent")
+  winter.click("Middle furnace")
+  expect winter.texts(css(".forecast"))
+    == ["Snow, freezing", "Overcast, warm", "Sunshine, freezing"]
+  expect winter.count(css(".drawn-west .snow")) == 1 and winter.count(css(".frost.showing")) == 2
+
+  // Left alone, the first wind piles two bays' clouds against the west wall.
+  storm = resume(govern(1, :idle, until_day: 4))
+  expect storm.count(css(".drawn-west .lightning")) == 1 and storm.texts(css(".hardship")) == ["−5"]
+}
+
+test "a village's gauge is as long as its loyalty" {
+  tab = open_tab("/")
+  tab.click("Refuse (−3)")
+  expect tab.count(css(`.gauge span[style*="width: 35%"]`)) == 5
+  expect tab.count(css(`.bay-middle .gauge span[style*="width: 32%"]`)) == 1
 }

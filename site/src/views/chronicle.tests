@@ -15,6 +15,7 @@ test "the chronicle quotes each promise, and says how it ended" {
   expect tab.has_text(css(".account"), "On the 4th of Spring, you left the keys")
   expect tab.has_text(css(".account"), "You made 2 promises, and turned away 3 petitioners.")
   expect tab.texts(css(".chapter-spring .verdict")) == ["Broken", "Kept"]
+  expect tab.texts(css(".chapter-spring small")) == ["3rd of Spring", "3rd of Spring"]
   expect tab.texts(css("q")) == [
     "I will bring rain to Trencher by the 3rd of Spring.",
     "I will keep Underboard dry on the 3rd of Spring.",

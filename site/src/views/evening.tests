@@ -59,6 +59,8 @@ test "the tithe is a sack for every 50 loyalty in the hall" {
   tab = resume(govern(1, :idle, until_day: 6))
   play_day(tab)
   total = tab.texts(css(".loyalty")).sum(text => text.to_int() else 0)
+  expect tab.has_text(css(".report"), "Summer is coming")
+    and tab.texts(css(".date b")) == ["6th of Spring"]
   expect 150 <= total < 200
   expect tab.is_visible("The villages send their tithe: 3 sacks of coal.")
     and tab.is_visible("9 sacks")

@@ -9,6 +9,10 @@ test "each promise is marked in its bay on the days that it's owed" {
   promise(tab, "Dry weather", "Every day through", "4th of Spring")
   expect tab.texts(css(".in-middle .mark")) == ["2", "2", "1", "2", "2"]
   expect tab.count(css(".mark")) == 5
+  expect tab.attribute(css(".day-4 .mark"), "data-tip")
+    == "No. 2: “I will keep Underboard dry every day through the 4th of Spring.”"
+  expect tab.texts(css(".leaf > b")).join(" ")
+    == "Almanac Today 2nd 3rd 4th 5th 6th Summer 2nd 3rd 4th 5th 6th"
   expect tab.count(css(".clashing")) == 1 and tab.count(css(".day-3 .in-middle.clashing")) == 1
 }
 
