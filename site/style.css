@@ -28,10 +28,9 @@
   --popover: var(--parchment);
   --foreground: var(--ink);
   --muted-foreground: var(--faded-ink);
-  --primary-text: #8a2622;
-  --secondary: #e6d6ae;
-  --muted: #ecdfbe;
-  --accent: #ecdfbe;
+  --secondary: #fdf7e6;
+  --muted: #f5ead0;
+  --accent: #f5ead0;
   --border: var(--parchment-edge);
 }
 
@@ -44,6 +43,8 @@ body {
 
 h1, h2, h3, p { margin: 0; }
 [tabindex="-1"] { outline: none; }
+button { border: 1px solid var(--parchment-edge); }
+button.primary { border-color: transparent; }
 q { font-style: italic; }
 
 .parchment {
