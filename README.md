@@ -50,7 +50,7 @@ played.**
 - Only tested: that her warning's words are right, and appear on her desk and in the question.
 
 It's also proved that coal never runs below zero, that only a kept promise is priced at a net gain,
-and that a broken one is priced above a refusal. Applying those prices to loyalty is only tested,
+and that a broken one costs more than a refusal. Applying those prices to loyalty is only tested,
 as are the clouds, the petitions, saving, and what's drawn.
 
 ## Where the brief was silent

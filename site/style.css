@@ -28,9 +28,9 @@
   --popover: var(--parchment);
   --foreground: var(--ink);
   --muted-foreground: var(--faded-ink);
-  --secondary: #fdf7e6;
-  --muted: #f5ead0;
-  --accent: #f5ead0;
+  --secondary: var(--parchment-light);
+  --muted: var(--parchment);
+  --accent: var(--parchment);
   --border: var(--parchment-edge);
 }
 
@@ -44,7 +44,7 @@ body {
 h1, h2, h3, p { margin: 0; }
 [tabindex="-1"] { outline: none; }
 button { border: 1px solid var(--parchment-edge); }
-button.primary { border-color: transparent; }
+button.primary, th button { border-color: transparent; }
 q { font-style: italic; }
 
 .parchment {
