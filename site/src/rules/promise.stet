@@ -1,8 +1,9 @@
 // The life of one promise. It may wait for its condition, then it's active, and then it ends.
 import ./calendar { Day, season_of }
+import ./charter { is_owed, was_done, was_seen }
 import ./hall { Bay, ByBay, Levers, Setting, Village }
 import ./people { Person }
-import ./terms { Condition, Terms, needs }
+import ./terms { Condition, Omen, Terms, needs }
 import ./weather { Cloud, Weather, weather_of }
 
 pub table Ending  | title: Str {
@@ -35,6 +36,10 @@ pub fn Played.weather(self, bay: Bay) -> Weather {
   weather_of(season_of(@day), @clouds.at(bay), @levers.at(bay))
 }
 
+pub proof fn omens_are_seen_truly(omen: Omen, village: Village, played: Played) {
+  claim omen.is_seen_in(played.weather(village.bay)) == was_seen(omen, village, played)
+}
+
 pub fn Promise.village(self) -> Village { @pledge.holder.village }
 
 pub fn Promise.bay(self) -> Bay { @village().bay }
@@ -47,6 +52,8 @@ pub fn Promise.ending(self) -> Ending? {
 
 // Whether failing to do the deed on this day would break the promise, were it active then.
 pub fn Promise.is_due_on(self, day: Day) -> Bool {
+  claim result == is_owed(@pledge.terms, day)
+
   terms = @pledge.terms
   if terms.timing == :daily { day <= terms.deadline } else { day == terms.deadline }
 }
@@ -56,6 +63,8 @@ pub fn Promise.demands(self, setting: Setting, day: Day) -> Bool {
 }
 
 pub fn Promise.is_done_on(self, played: Played) -> Bool {
+  claim result == was_done(@pledge, played)
+
   @pledge.terms.deed.is_done(played.levers.at(@bay()), played.weather(@bay()))
 }
 
