@@ -2,8 +2,8 @@
 // these, so nothing here calls the game's code, however alike the two may look: a slip in a shared
 // helper would change both sides of a claim at once.
 import ./hall { Bay, ByBay, Levers, Village }
-import ./promise { Played, Pledge }
-import ./terms { Deed, Omen, Terms }
+import ./promise { Ending, Played, Pledge, Promise, Status }
+import ./terms { Condition, Deed, Omen, Terms }
 
 spec fn is_winter(day: Int) -> Bool { day >= 19 }
 
@@ -52,4 +52,66 @@ pub spec fn is_owed(terms: Terms, day: Int) -> Bool {
     :on_day | :by_day => day == terms.deadline
     :daily => day <= terms.deadline
   }
+}
+
+// How a day leaves a promise that was active that morning.
+spec fn verdict(pledge: Pledge, played: Played) -> Status {
+  (kept, broken) = (Status.ended(:kept, played.day), Status.ended(:broken, played.day))
+  is_done = was_done(pledge, played)
+  has_days_left = played.day < pledge.terms.deadline
+  match pledge.terms.timing {
+    :on_day => if has_days_left { :active } else if is_done { kept } else { broken }
+    :by_day => if is_done { kept } else if has_days_left { :active } else { broken }
+    :daily => if not is_done { broken } else if has_days_left { :active } else { kept }
+  }
+}
+
+// `older` has the promises that were made before the one with this condition, as the day leaves
+// them.
+spec fn has_come_true(condition: Condition?, played: Played, older: [Promise]) -> Bool {
+  match condition {
+    some(:weather(omen, village)) => was_seen(omen, village, played)
+    some(:kept(number)) => has_ended_as(:kept, number, older)
+    some(:broken(number)) => has_ended_as(:broken, number, older)
+    none => false
+  }
+}
+
+spec fn has_ended_as(ending: Ending, number: Int, promises: [Promise]) -> Bool {
+  any named in promises {
+    named.number == number and named.status is :ended(how, _) and how == ending
+  }
+}
+
+pub spec fn can_yet_come_true(condition: Condition?, older: [Promise]) -> Bool {
+  match condition {
+    some(:weather(_, _)) => true
+    some(:kept(number) | :broken(number)) => any named in older {
+      named.number == number and named.status is :waiting | :active
+    }
+    none => false
+  }
+}
+
+// A promise that's set off isn't judged until the next day. One that isn't set off lapses as soon
+// as the promise that it hangs on has ended otherwise, or else on the eve of its deadline.
+pub spec fn after_day(promise: Promise, played: Played, older: [Promise]) -> Promise {
+  Terms { condition, deadline, .. } = promise.pledge.terms
+  match promise.status {
+    :ended(_, _) => promise
+    :active => Promise { ..promise, status: verdict(promise.pledge, played) }
+    :waiting if has_come_true(condition, played, older) => Promise {
+      ..promise,
+      status: :active,
+      triggered_on: played.day,
+    }
+    :waiting if can_yet_come_true(condition, older) and played.day < deadline - 1 => promise
+    :waiting => Promise { ..promise, status: :ended(:never_triggered, played.day) }
+  }
+}
+
+// Whether `evening` is just what playing this day makes of the morning's promises.
+pub spec fn are_settled(morning: [Promise], evening: [Promise], played: Played) -> Bool {
+  evening.size == morning.size
+    and every i, promise in morning { evening[i] == after_day(promise, played, evening[..i]) }
 }

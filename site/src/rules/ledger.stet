@@ -2,6 +2,7 @@
 // the page does.
 import json { Json }
 import ./calendar { Day, last_day }
+import ./charter { after_day, are_settled, is_owed, was_done }
 import ./promise { Played, Pledge, Promise, Status }
 import ./terms { Terms }
 
@@ -96,7 +97,8 @@ pub fn Ledger.release(edit self, number: Int) {
 // fared.
 pub fn Ledger.settle(edit self, played: Played) {
   require played.day == @days_played + 1
-  claim @days_played == played.day and @promises.size == (old @promises).size
+  claim @days_played == played.day
+  claim are_settled(old @promises, @promises, played)
   claim every i, before in old @promises { is_fair(before, @promises[i], played) }
 
   var settled = List<Promise>()
@@ -109,6 +111,8 @@ pub fn Ledger.settle(edit self, played: Played) {
         and is_fair(@promises[i], now, played)
     }
 
+    invariant every i, now in settled { now == after_day(@promises[i], played, settled[..i]) }
+
     settled.push(promise.after(played, settled))
   }
 
@@ -120,11 +124,11 @@ pub fn Ledger.settle(edit self, played: Played) {
 // what a petitioner would: being told that a promise was kept when it wasn't, or that it never
 // bound.
 spec fn is_fair(before: Promise, now: Promise, played: Played) -> Bool {
-  if not before.is_open() { return true }
-  was_missed =
-    before.status == :active and before.is_due_on(played.day) and not before.is_done_on(played)
+  if before.status is :ended(_, _) { return true }
+  is_done = was_done(before.pledge, played)
+  was_missed = before.status == :active and is_owed(before.pledge.terms, played.day) and not is_done
   match now.status {
-    :ended(:kept, _) => before.status == :active and before.is_done_on(played)
+    :ended(:kept, _) => before.status == :active and is_done
     :ended(:broken, _) => was_missed
     :ended(:released, _) => false
     :ended(:never_triggered, _) | :waiting => before.status == :waiting
