@@ -115,3 +115,43 @@ pub spec fn are_settled(morning: [Promise], evening: [Promise], played: Played) 
   evening.size == morning.size
     and every i, promise in morning { evening[i] == after_day(promise, played, evening[..i]) }
 }
+
+// Whether `now` adds just this pledge, made on this day. It binds at once unless it has a
+// condition.
+pub spec fn is_entered(before: [Promise], now: [Promise], pledge: Pledge, day: Int) -> Bool {
+  if now.size != before.size + 1 { return false }
+  made = now[before.size]
+  now[..before.size] == before
+    and made.pledge == pledge
+    and made.made_on == day
+    and made.triggered_on is none
+    and made.status == (if pledge.terms.condition is none { Status.active } else { :waiting })
+}
+
+// Whether the promise with this number was open and is released on this day, and nothing else is
+// changed.
+pub spec fn is_released(before: [Promise], now: [Promise], number: Int, day: Int) -> Bool {
+  now.size == before.size and 1 <= number <= before.size and every i, promise in before {
+    if promise.number == number {
+      promise.status is :waiting | :active and is_ended(promise, now[i], :released, day)
+    } else {
+      now[i] == promise
+    }
+  }
+}
+
+// Whether `now` is what leaving office on this day makes of the promises.
+pub spec fn are_abandoned(before: [Promise], now: [Promise], day: Int) -> Bool {
+  now.size == before.size and every i, promise in before {
+    match promise.status {
+      :active => is_ended(promise, now[i], :broken, day)
+      :waiting => is_ended(promise, now[i], :never_triggered, day)
+      :ended(_, _) => now[i] == promise
+    }
+  }
+}
+
+spec fn is_ended(before: Promise, now: Promise, ending: Ending, day: Int) -> Bool {
+  :ended(how, ended_on) = now.status else return false
+  how == ending and ended_on == day and now == Promise { ..before, status: now.status }
+}

@@ -2,7 +2,10 @@
 // the page does.
 import json { Json }
 import ./calendar { Day, last_day }
-import ./charter { after_day, are_settled, is_owed, was_done }
+import ./charter {
+  after_day, are_abandoned, are_settled, can_yet_come_true, is_entered, is_owed, is_released,
+  was_done,
+}
 import ./promise { Played, Pledge, Promise, Status }
 import ./terms { Terms }
 
@@ -72,10 +75,30 @@ pub fn Ledger.earliest_deadline(self, terms: Terms) -> Int? {
 pub fn Ledger.make(edit self, take pledge: Pledge) {
   claim if fails { identical(self, old self) }
   claim if succeeds {
-    @promises.size == (old @promises).size + 1 and @promises[@promises.size - 1].pledge == pledge
+    is_entered(old @promises, @promises, pledge, @days_played + 1)
   }
 
   claim @days_played == old @days_played
+
+  // A condition needs a day of its own, and can only name a promise that's still open.
+  spec terms = (old pledge).terms
+  spec today = old @days_played + 1
+  claim if terms.condition is none { succeeds == (terms.deadline >= today) }
+  claim if terms.condition is some(:weather(_, _)) { succeeds == (terms.deadline > today) }
+  claim if succeeds and terms.condition is not none {
+    terms.deadline > today and can_yet_come_true(terms.condition, old @promises)
+  }
+
+  // Any open promise can have another hung on it, for any later deadline.
+  claim every named in old @promises {
+    is_named =
+      terms.condition == some(:kept(named.number)) or terms.condition == some(:broken(named.number))
+    if is_named
+        and named.status is :waiting | :active
+        and terms.deadline > named.pledge.terms.deadline {
+      succeeds
+    }
+  }
 
   earliest = @earliest_deadline(pledge.terms) else fail LedgerError.not_open
   if pledge.terms.deadline < earliest { fail LedgerError.too_soon }
@@ -85,8 +108,10 @@ pub fn Ledger.make(edit self, take pledge: Pledge) {
 
 pub fn Ledger.release(edit self, number: Int) {
   claim succeeds == (1 <= number <= @promises.size and (old @promises)[number - 1].is_open())
-  claim if succeeds { @promises[number - 1].ending() == some(:released) }
-  claim every i, before in old @promises { i == number - 1 or @promises[i] == before }
+  claim if fails { identical(self, old self) }
+  claim if succeeds {
+    is_released(old @promises, @promises, number, @days_played + 1)
+  }
 
   promise = @find(number) else fail LedgerError.not_open
   if not promise.is_open() { fail LedgerError.not_open }
@@ -139,6 +164,7 @@ spec fn is_fair(before: Promise, now: Promise, played: Played) -> Bool {
 // When a reign is cut short, all that the steward still owes is broken.
 pub fn Ledger.close(edit self, day: Day) {
   claim every promise in @promises { not promise.is_open() }
+  claim are_abandoned(old @promises, @promises, day)
   claim @days_played == old @days_played
 
   @promises = @promises.map(promise => abandoned(promise, day))
