@@ -128,6 +128,15 @@ pub spec fn is_entered(before: [Promise], now: [Promise], pledge: Pledge, day: I
     and made.status == (if pledge.terms.condition is none { Status.active } else { :waiting })
 }
 
+// Each village lets the steward off one open promise in a reign.
+pub spec fn may_be_released(promise: Promise, promises: [Promise]) -> Bool {
+  promise.status is :waiting | :active and every other in promises {
+    if other.status is :ended(:released, _) {
+      other.pledge.holder.village != promise.pledge.holder.village
+    }
+  }
+}
+
 // Whether the promise with this number was open and is released on this day, and nothing else is
 // changed.
 pub spec fn is_released(before: [Promise], now: [Promise], number: Int, day: Int) -> Bool {

@@ -2,6 +2,7 @@
 import json { Json }
 import ./bargain { appraise, is_hedged, reckoning, refusal_cost }
 import ./calendar { Day, day_of_season, horizon, last_day, season_length, season_of }
+import ./charter { are_abandoned, are_settled, in_bay, is_entered, is_released, may_be_released }
 import ./clerk { Clash, are_opposed, clashes_on, warns_of }
 import ./hall { Bay, ByBay, Levers, Village, by_bay }
 import ./ledger { Ledger, is_faithful }
@@ -47,7 +48,19 @@ pub type Reign {
     @ledger.promises.size >= (old @ledger.promises).size
       and every i, before in old @ledger.promises { is_faithful(before, @ledger.promises[i]) }
   }
-  claim every method except [play_day] { @ledger.days_played == old @ledger.days_played }
+  // Only the moves that are named here can touch the promises, or what they're judged by.
+  claim every method except [play_day] {
+    @ledger.days_played == old @ledger.days_played and @diary == old @diary
+  }
+  claim every method except [seal, beg_release, play_day, pass_night, abdicate, finish] {
+    @ledger.promises == old @ledger.promises
+  }
+  claim every method except [set_levers, pass_night] { @levers == old @levers }
+  claim every method except [pass_night] { @day == old @day and @clouds == old @clouds }
+  // A move that's refused changes nothing.
+  claim every pub method {
+    if fails { identical(self, old self) }
+  }
 
 pub Reign is Json
 
@@ -73,6 +86,13 @@ pub fn Reign.clouds_tomorrow(self) -> ByBay<Cloud> {
 }
 
 pub fn Reign.set_levers(edit self, bay: Bay, setting: Levers) {
+  spec others_lit = Bay.all.count(other => other != bay and in_bay(other, old @levers).is_lit)
+  claim succeeds == (old @phase == :morning and others_lit + Int(setting.is_lit) <= @coal)
+  claim if succeeds { in_bay(bay, @levers) == setting }
+  claim every other: Bay {
+    other == bay or in_bay(other, @levers) == in_bay(other, old @levers)
+  }
+
   if @phase != :morning { fail Refusal.out_of_turn }
   levers = by_bay(other => if other == bay { setting } else { @levers.at(other) })
   if fuel_for(levers) > @coal { fail Refusal.no_coal }
@@ -102,13 +122,10 @@ fn Reign.place_in_line(self, petition: Petition) -> Int {
 }
 
 pub fn Reign.seal(edit self, petition: Petition, terms: Terms) {
-  claim if fails { identical(self, old self) }
-
   // What goes in the ledger is the draft that the steward read, word for word.
   claim if succeeds {
-    @ledger.promises.size == (old @ledger.promises).size + 1
-      and some(@ledger.promises[@ledger.promises.size - 1].pledge)
-        == (old self).draft(petition, terms)
+    (old self).draft(petition, terms) is some(drafted)
+      and is_entered(old @ledger.promises, @ledger.promises, drafted, @day)
   }
 
   place = @place_in_line(petition)
@@ -133,6 +150,13 @@ pub fn Reign.has_favor(self, village: Village) -> Bool {
 }
 
 pub fn Reign.beg_release(edit self, number: Int) {
+  spec before = old @ledger.promises
+  claim succeeds
+    == (old @phase == :morning
+      and 1 <= number <= before.size
+      and may_be_released(before[number - 1], before))
+  claim if succeeds { is_released(before, @ledger.promises, number, @day) }
+
   if @phase != :morning { fail Refusal.out_of_turn }
   pledge = copy (@ledger.find(number) else fail Refusal.out_of_turn).pledge
   if not @has_favor(pledge.holder.village) { fail Refusal.favor_spent }
@@ -147,7 +171,17 @@ pub fn Reign.clashes_today(self) -> List<Clash> {
 // `heard` has the clashes that the steward has been shown.
 pub fn Reign.play_day(edit self, heard: [Clash]) {
   claim succeeds == (old @phase == :morning and heard == (old self).clashes_today())
-  claim if fails { identical(self, old self) }
+
+  // The promises are judged by the levers that the steward set and the morning's clouds, and those
+  // are what the diary records.
+  spec as_set = Played { day: old @day, clouds: old @clouds, levers: old @levers }
+  claim if succeeds {
+    are_settled(old @ledger.promises, @ledger.promises, as_set) and @phase == :evening
+  }
+
+  claim if succeeds {
+    @diary.last() is some(newest) and newest.played == as_set and @diary == old @diary + [newest]
+  }
 
   // No day is played until the clerk has warned of each pair of promises that are opposed on it.
   claim if succeeds {
@@ -191,6 +225,21 @@ pub fn Reign.fate_tonight(self) -> Fate? {
 
 // Overnight the clouds gather and drift, the furnaces burn out and the vents swing shut.
 pub fn Reign.pass_night(edit self) {
+  spec is_the_end = old @day == 24 or (old @loyalties).levels.has(0)
+  claim succeeds == (old @phase == :evening)
+  claim if succeeds and is_the_end {
+    @phase is :over(_)
+      and @day == old @day
+      and are_abandoned(old @ledger.promises, @ledger.promises, @day)
+  }
+
+  claim if succeeds and not is_the_end {
+    @phase == :morning and @day == old @day + 1 and @ledger.promises == old @ledger.promises
+  }
+
+  // A steward who sees the year out isn't blamed for anything by leaving.
+  claim if old @day == 24 { @ledger.promises == old @ledger.promises }
+
   if @phase != :evening { fail Refusal.out_of_turn }
   if @fate_tonight() is some(fate) { return @finish(fate) }
 
@@ -202,6 +251,11 @@ pub fn Reign.pass_night(edit self) {
 }
 
 pub fn Reign.abdicate(edit self) {
+  claim succeeds == (old @phase == :morning)
+  claim if succeeds {
+    @phase == :over(:abdicated) and are_abandoned(old @ledger.promises, @ledger.promises, @day)
+  }
+
   if @phase != :morning { fail Refusal.out_of_turn }
   @finish(:abdicated)
 }
