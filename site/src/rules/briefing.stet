@@ -1,7 +1,7 @@
 // What the clerk tells the steward before a day is played.
 import ./bargain { refusal_cost }
 import ./calendar { Day, date, horizon }
-import ./clerk { Clash, clashes_on }
+import ./clerk { Clash, clashes_on, is_real, misses_none }
 import ./hall { opposite }
 import ./promise { Played, Promise }
 import ./reign { Reign }
@@ -54,9 +54,32 @@ pub fn warning(clash: Clash, today: Day) -> Text {
 
 // Returns the first clash of each pair of active promises, from today on.
 pub fn clashes_ahead(reign: Reign) -> List<Clash> {
+  claim misses_none(result, reign.ledger.promises, reign.day)
+  claim every clash in result {
+    clash.day >= reign.day and is_real(clash, reign.ledger.promises, clash.day)
+  }
+
   var found = List<Clash>()
   for day in reign.day..=horizon(reign.day) {
-    for clash in clashes_on(reign.ledger.promises, day) {
+    invariant if day == reign.day {
+      found.is_empty()
+    } else {
+      misses_none(found, reign.ledger.promises, reign.day)
+    }
+
+    clashes = clashes_on(reign.ledger.promises, day)
+    for at, clash in clashes {
+      invariant if day > reign.day { misses_none(found, reign.ledger.promises, reign.day) }
+      invariant if day == reign.day {
+        every known in found { known.is_certain and known.day == day }
+      }
+
+      invariant every seen in clashes[..at] {
+        if seen.is_certain {
+          any known in found { known.first == seen.first and known.second == seen.second }
+        }
+      }
+
       is_known = found.any(known => known.first == clash.first and known.second == clash.second)
       if clash.is_certain and not is_known { found.push(clash) }
     }

@@ -1,7 +1,7 @@
 // The rules of the hall as the Handbook and README.md give them. Claims measure the game against
 // these, so nothing here calls the game's code, however alike the two may look: a slip in a shared
 // helper would change both sides of a claim at once.
-import ./hall { Bay, ByBay, Levers, Village }
+import ./hall { Bay, ByBay, Levers, Setting, Village }
 import ./promise { Ending, Played, Pledge, Promise, Status }
 import ./terms { Condition, Deed, Omen, Terms }
 
@@ -163,4 +163,43 @@ pub spec fn are_abandoned(before: [Promise], now: [Promise], day: Int) -> Bool {
 spec fn is_ended(before: Promise, now: Promise, ending: Ending, day: Int) -> Bool {
   :ended(how, ended_on) = now.status else return false
   how == ending and ended_on == day and now == Promise { ..before, status: now.status }
+}
+
+// The settings that a deed's recipe names, whether or not the cloud and the season allow it.
+spec fn calls_for(deed: Deed, setting: Setting, day: Int) -> Bool {
+  match deed {
+    :rain => setting == :open or (setting == :lit and is_winter(day))
+    :warmth => setting is :shut | :lit
+    :sunshine => setting is :shut | :cold
+    :breeze | :snow => setting is :open | :cold
+    :open_vent => setting == :open
+    :dry | :shut_vent => setting == :shut
+    :lit_furnace => setting == :lit
+    :cold_furnace => setting == :cold
+  }
+}
+
+// Whether a promise is active, and demands this setting in this bay on this day.
+pub spec fn insists_on(promise: Promise, bay: Bay, setting: Setting, day: Int) -> Bool {
+  Pledge { holder, terms, .. } = promise.pledge
+  promise.status == :active
+    and holder.village.bay == bay
+    and is_owed(terms, day)
+    and calls_for(terms.deed, setting, day)
+}
+
+// Whether `a` demands this setting, and `b` the opposite.
+pub spec fn are_at_odds(a: Promise, b: Promise, bay: Bay, setting: Setting, day: Int) -> Bool {
+  contrary: Setting = match setting {
+    :open => :shut
+    :shut => :open
+    :lit => :cold
+    :cold => :lit
+  }
+
+  insists_on(a, bay, setting, day) and insists_on(b, bay, contrary, day)
+}
+
+pub spec fn are_opposed(a: Promise, b: Promise, day: Int) -> Bool {
+  any setting: Setting { are_at_odds(a, b, a.pledge.holder.village.bay, setting, day) }
 }

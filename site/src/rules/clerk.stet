@@ -1,8 +1,8 @@
 // The clerk reads the ledger for promises that pull one lever both ways.
-import ./calendar { Day, season_of }
+import ./calendar { Day }
+import ./charter { are_at_odds, are_opposed, does, insists_on, is_owed, was_done }
 import ./hall { Bay, Levers, Setting, opposite }
-import ./promise { Promise }
-import ./terms { achieves, needs }
+import ./promise { Played, Promise }
 import ./weather { Cloud }
 
 // On `day`, the promise numbered `first` needs `setting`, and `second` needs the opposite. It isn't
@@ -17,22 +17,27 @@ fn clash_between(a: Promise, b: Promise, day: Day) -> Clash? {
   Clash { day, bay: a.bay(), setting, first: a.number, second: b.number, is_certain }
 }
 
-pub spec fn are_opposed(a: Promise, b: Promise, day: Day) -> Bool {
-  a.status == :active and b.status == :active and a.bay() == b.bay() and any setting: Setting {
-    a.demands(setting, day) and b.demands(opposite(setting), day)
-  }
-}
-
-pub spec fn warns_of(clashes: [Clash], a: Promise, b: Promise) -> Bool {
+spec fn warns_of(clashes: [Clash], a: Promise, b: Promise, day: Day) -> Bool {
   any clash in clashes {
-    clash.is_certain and clash.first == a.number and clash.second == b.number
+    clash.is_certain and clash.day == day and clash.first == a.number and clash.second == b.number
   }
 }
 
-spec fn is_real(clash: Clash, promises: [Promise], day: Day) -> Bool {
-  any a in promises {
+pub spec fn misses_none(clashes: [Clash], promises: [Promise], day: Day) -> Bool {
+  every j, b in promises {
+    every a in promises[..j] {
+      if are_opposed(a, b, day) { warns_of(clashes, a, b, day) }
+    }
+  }
+}
+
+// A clash has to be right in every part: its day, its bay, its lever, and who wants that which way.
+pub spec fn is_real(clash: Clash, promises: [Promise], day: Day) -> Bool {
+  clash.day == day and any a in promises {
     any b in promises {
-      a.number == clash.first and b.number == clash.second and are_opposed(a, b, day)
+      a.number == clash.first
+        and b.number == clash.second
+        and are_at_odds(a, b, clash.bay, clash.setting, day)
     }
   }
 }
@@ -40,19 +45,14 @@ spec fn is_real(clash: Clash, promises: [Promise], day: Day) -> Bool {
 // Returns the clashes of `promise` with the `earlier` ones.
 pub fn clashes_with(earlier: [Promise], promise: Promise, day: Day) -> List<Clash> {
   claim every other in earlier {
-    if are_opposed(other, promise, day) { warns_of(result, other, promise) }
+    if are_opposed(other, promise, day) { warns_of(result, other, promise, day) }
   }
 
   earlier.filter_map(other => clash_between(other, promise, day))
 }
 
 pub fn clashes_on(promises: [Promise], day: Day) -> List<Clash> {
-  claim every j, b in promises {
-    every a in promises[..j] {
-      if are_opposed(a, b, day) { warns_of(result, a, b) }
-    }
-  }
-
+  claim misses_none(result, promises, day)
   claim every clash in result {
     if clash.is_certain { is_real(clash, promises, day) }
   }
@@ -63,10 +63,14 @@ pub fn clashes_on(promises: [Promise], day: Day) -> List<Clash> {
   clashes
 }
 
-pub fn is_demanded(promises: [Promise], bay: Bay, setting: Setting, day: Day) -> Bool {
-  promises.any(
-    promise => promise.status == :active and promise.bay() == bay and promise.demands(setting, day)
-  )
+// The clerk never cries wolf: if she warns of two promises, no levers and no cloud could do both.
+pub proof fn no_warning_is_idle(a: Promise, b: Promise, played: Played) {
+  require are_opposed(a, b, played.day)
+  claim not (was_done(a.pledge, played) and was_done(b.pledge, played))
+}
+
+spec fn is_demanded(promises: [Promise], bay: Bay, setting: Setting, day: Day) -> Bool {
+  any promise in promises { insists_on(promise, bay, setting, day) }
 }
 
 // The harm to rule out is a trap: a day on which the clerk is silent, and yet keeping one promise
@@ -83,14 +87,15 @@ pub proof fn silence_is_safe(
 
   spec promise = promises[at]
   spec deed = promise.pledge.terms.deed
+  spec bay = promise.pledge.holder.village.bay
   spec shared = Levers {
-    is_open: is_demanded(promises, promise.bay(), :open, day),
-    is_lit: is_demanded(promises, promise.bay(), :lit, day),
+    is_open: is_demanded(promises, bay, :open, day),
+    is_lit: is_demanded(promises, bay, :lit, day),
   }
 
   require every clash in clashes_on(promises, day) { not clash.is_certain }
-  require promise.status == :active and promise.is_due_on(day)
-  require achieves(working, deed, season_of(day), cloud)
+  require promise.status == :active and is_owed(promise.pledge.terms, day)
+  require does(deed, day, cloud, working)
 
-  claim achieves(shared, deed, season_of(day), cloud)
+  claim does(deed, day, cloud, shared)
 }

@@ -3,7 +3,7 @@ import json { Json }
 import ./bargain { appraise, is_hedged, reckoning, refusal_cost }
 import ./calendar { Day, day_of_season, horizon, last_day, season_length, season_of }
 import ./charter { are_abandoned, are_settled, in_bay, is_entered, is_released, may_be_released }
-import ./clerk { Clash, are_opposed, clashes_on, warns_of }
+import ./clerk { Clash, clashes_on, is_real, misses_none }
 import ./hall { Bay, ByBay, Levers, Village, by_bay }
 import ./ledger { Ledger, is_faithful }
 import ./loyalty { Loyalties }
@@ -165,6 +165,9 @@ pub fn Reign.beg_release(edit self, number: Int) {
 }
 
 pub fn Reign.clashes_today(self) -> List<Clash> {
+  claim misses_none(result, @ledger.promises, @day)
+  claim every clash in result { is_real(clash, @ledger.promises, @day) }
+
   clashes_on(@ledger.promises, @day).filter(clash => clash.is_certain)
 }
 
@@ -184,13 +187,7 @@ pub fn Reign.play_day(edit self, heard: [Clash]) {
   }
 
   // No day is played until the clerk has warned of each pair of promises that are opposed on it.
-  claim if succeeds {
-    every j, b in old @ledger.promises {
-      every a in (old @ledger.promises)[..j] {
-        if are_opposed(a, b, @day) { warns_of(heard, a, b) }
-      }
-    }
-  }
+  claim if succeeds { misses_none(heard, old @ledger.promises, @day) }
 
   if @phase != :morning { fail Refusal.out_of_turn }
   if heard != @clashes_today() { fail Refusal.unwarned }

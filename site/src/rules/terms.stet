@@ -43,7 +43,7 @@ pub table needs(deed: Deed, setting: Setting, season: Season) -> Bool {
   _                                       | _            | _       => false
 }
 
-pub spec fn achieves(levers: Levers, deed: Deed, season: Season, cloud: Cloud) -> Bool {
+spec fn achieves(levers: Levers, deed: Deed, season: Season, cloud: Cloud) -> Bool {
   deed.is_done(levers, weather_of(season, cloud, levers))
 }
 
