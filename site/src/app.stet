@@ -2,6 +2,8 @@ import widgets/dialog
 import widgets/toasts
 import widgets/tooltips
 import ./game
+import ./rules/briefing
+import ./rules/reign { Reign }
 import ./scene/scene { Scene }
 import ./views/audience { Audience }
 import ./views/bays { Bays }
@@ -15,6 +17,16 @@ import ./views/planner { Planner }
 
 // A day with a clash is played only after the steward has said yes to the clerk.
 claim before game.commit_day(_, heard) { heard.is_empty() or dialog.confirm returned true }
+
+// The question that they said yes to had her warning of every clash.
+claim before game.commit_day(seen, heard) {
+  heard.is_empty() or any dialog.confirm(detail: asked) returned true {
+    every clash in heard { asked.contains(briefing.warning(clash, seen.day)) }
+  }
+}
+
+// Nothing else plays a day, apart from the clerk's rehearsal on a copy.
+claim never uses Reign.play_day except [game.commit_day, briefing.rehearsed]
 
 view Page() {
   <div class="page light">

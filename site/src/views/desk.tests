@@ -36,6 +36,17 @@ test "the clerk stops a day with a clash, and waiting leaves it unplayed" {
   expect not tab.is_visible("Play the day")
 }
 
+test "two promises that clash for days on end are posted once, by the first of those days" {
+  tab = open_tab("/")
+  promise(tab, "Vent open", "Every day through", "3rd of Spring")
+  promise(tab, "Vent shut", "Every day through", "3rd of Spring")
+  expect tab.texts(css(".clash")) == [todays_clash] and tab.count(css(".clash.today")) == 1
+  expect tab.texts(css(".desk q")) == [
+    "I will have the Middle vent open every day through the 3rd of Spring.",
+    "I will have the Middle vent shut every day through the 3rd of Spring.",
+  ]
+}
+
 test "a release costs what the page says, and clears the clash" {
   tab = resume(wedding_morning())
   before = tab.texts(css(".loyalty"))[2].to_int() else panic("not a number")
@@ -66,4 +77,16 @@ test "a yes doesn't play a day that another tab has changed since the question" 
   open_tab("/").click("Middle vent")
   tab.click("Play it anyway")
   expect tab.is_visible("That moment has passed, Steward.") and tab.is_visible("Play the day")
+}
+
+test "two tabs that both say yes to one day play it once" {
+  (tab, other) = (resume(wedding_morning()), open_tab("/"))
+  tab.click("Play the day")
+  other.click("Play the day")
+  other.click("Play it anyway")
+  other.click("Next morning")
+  tab.click("Play it anyway")
+  expect tab.is_visible("That moment has passed, Steward.")
+  expect tab.is_visible("day 4 of 24") and tab.is_visible("Play the day")
+  expect other.is_visible("day 4 of 24") and other.is_visible("Play the day")
 }
