@@ -4,6 +4,7 @@ import ./bargain { appraise, is_hedged, reckoning, refusal_cost }
 import ./calendar { Day, day_of_season, horizon, last_day, season_length, season_of }
 import ./charter { are_abandoned, are_settled, in_bay, is_entered, is_released, may_be_released }
 import ./clerk { Clash, clashes_on, is_real, misses_none }
+import ./evidence { is_truthful }
 import ./hall { Bay, ByBay, Levers, Village, by_bay }
 import ./ledger { Ledger, is_faithful }
 import ./loyalty { Loyalties }
@@ -57,6 +58,10 @@ pub type Reign {
   }
   claim every method except [set_levers, pass_night] { @levers == old @levers }
   claim every method except [pass_night] { @day == old @day and @clouds == old @clouds }
+  // No move makes the ledger say something that the diary doesn't bear out.
+  claim every method {
+    if is_truthful(old self) { is_truthful(self) }
+  }
   // A move that's refused changes nothing.
   claim every pub method {
     if fails { identical(self, old self) }
@@ -65,6 +70,8 @@ pub type Reign {
 pub Reign is Json
 
 pub fn Reign.new(seed: Int) -> Reign {
+  claim is_truthful(result)
+
   Reign {
     seed,
     ledger: Ledger(),
