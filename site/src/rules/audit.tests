@@ -1,5 +1,6 @@
 // An erratic steward plays at random. Then an auditor, who shares none of the ledger's code, reads
 // the diary and works out how and when each promise should have ended.
+import json
 import random { Rng }
 import ./calendar { horizon }
 import ./hall { Bay, Levers, Village }
@@ -21,14 +22,18 @@ fn erratic_terms(ask: Terms, reign: Reign, edit rng: Rng) -> Terms {
   }
 }
 
-// Many of these moves are against the rules, and the steward just shrugs when one is refused.
-fn erratic_reign(seed: Int) -> Reign {
+// Returns the reign as it stood at each stage. Many of these moves are against the rules, and the
+// steward just shrugs when one is refused.
+fn erratic_stages(seed: Int) -> List<Reign> {
   var reign = Reign(seed), rng = random.new(seed)
+  var stages: List<Reign> = [reign]
   while reign.phase == :morning {
     for petition in copy reign.audience {
       for _ in 0..3 {
         reign.seal(petition, erratic_terms(petition.ask, reign, edit rng)) catch _ {}
       }
+
+      stages.push(reign)
     }
 
     if rng.chance(0.2) {
@@ -39,12 +44,17 @@ fn erratic_reign(seed: Int) -> Reign {
       reign.set_levers(bay, Levers { is_open: rng.chance(0.4), is_lit: rng.chance(0.3) }) catch _ {}
     }
 
+    stages.push(reign)
     reign.play_day(reign.clashes_today())
+    stages.push(reign)
     reign.pass_night()
+    stages.push(reign)
   }
 
-  reign
+  stages
 }
+
+fn erratic_reign(seed: Int) -> Reign { erratic_stages(seed).last() else panic("no stages") }
 
 fn trigger_day(promise: Promise, condition: Condition, reign: Reign) -> Int? {
   for entry in reign.diary {
@@ -103,4 +113,66 @@ test "erratic reigns reach every ending" {
     List.filled_by(10, seed => erratic_reign(seed)).flat_map(reign => reign.ledger.promises)
   expect Ending.all.all(ending => promises.any(promise => promise.ending() == ending))
   expect promises.count(promise => promise.triggered_on is not none) > 10
+}
+
+// What a village gains or loses by the promises that were made or ended between two stages.
+fn earnings(village: Village, before: Reign, now: Reign) -> Int {
+  var total = 0
+  for i, promise in now.ledger.promises {
+    worth = Int(promise.pledge.worth)
+    is_theirs = promise.pledge.holder.village == village
+    if i >= before.ledger.promises.size and is_theirs { total += worth }
+    :ended(how, _) = promise.status else continue
+    if before.ledger.promises[i].status is :ended(_, _) { continue }
+
+    total += match how {
+      :broken => if is_theirs { -2 * worth - 3 } else { -1 }
+      _ if not is_theirs => 0
+      :kept => 2
+      :released => -worth - 2
+      :never_triggered => if promise.pledge.is_hedged { -worth - 4 } else { -worth }
+    }
+  }
+
+  total
+}
+
+fn audited_loyalty(village: Village, before: Reign, now: Reign) -> Int {
+  var loyalty: Int = before.loyalties.at(village)
+  if now.diary.get(before.diary.size) is some(entry) {
+    unheard = before.audience.count(petition => petition.person.village == village)
+    weather = entry.played.weather(village.bay)
+    loyalty = max(loyalty - 3 * unheard, 0)
+    if weather.sky == :mist { loyalty -= 1 }
+    if weather.air == :freezing { loyalty -= 2 }
+    if weather.sky == :thunder { loyalty -= 5 }
+  }
+
+  (loyalty + earnings(village, before, now)).clamp(0, 100)
+}
+
+fn expect_fair_loyalties(before: Reign, now: Reign) {
+  for village in Village.all {
+    expect now.loyalties.at(village) == audited_loyalty(village, before, now)
+  }
+}
+
+test "each promise is paid for once as it's made, and once as it ends" (seed: Int) {
+  stages = erratic_stages(seed)
+  for i in 1..stages.size { expect_fair_loyalties(stages[i - 1], stages[i]) }
+}
+
+test "abdicating on any morning pays for just the promises that were still open" (seed: Int) {
+  for before in erratic_stages(seed) {
+    if before.phase != :morning { continue }
+    var now = copy before
+    now.abdicate()
+    expect_fair_loyalties(before, now)
+  }
+}
+
+test "a reign reads back from its save at every stage" {
+  for reign in erratic_stages(each(0..5)) {
+    expect json.try_decode<Reign>(json.encode(reign)) == reign
+  }
 }
