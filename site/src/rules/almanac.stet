@@ -1,5 +1,6 @@
 // The days ahead, with what's owed in each bay.
 import ./calendar { Day, horizon }
+import ./charter { are_opposed, is_owed }
 import ./clerk { clashes_on }
 import ./hall { Bay, ByBay, by_bay }
 import ./promise { Promise }
@@ -24,6 +25,12 @@ pub fn days_ahead(reign: Reign) -> List<Leaf> {
 
 // A promise that's still waiting can't bind on the very next day to be played.
 fn slot(reign: Reign, bay: Bay, day: Day) -> Slot {
+  claim result.owed
+    == reign.ledger.promises.filter(promise => may_be_owed(promise, bay, day, reign))
+  claim result.has_clash == any a in result.owed {
+    any b in result.owed { are_opposed(a, b, day) }
+  }
+
   is_next = day == reign.ledger.days_played + 1
   owed = reign.ledger.promises.filter(promise => {
     can_bind = promise.status == :active or (promise.status == :waiting and not is_next)
@@ -31,4 +38,14 @@ fn slot(reign: Reign, bay: Bay, day: Day) -> Slot {
   })
 
   Slot { owed, has_clash: clashes_on(owed, day).any(clash => clash.is_certain) }
+}
+
+spec fn may_be_owed(promise: Promise, bay: Bay, day: Day, reign: Reign) -> Bool {
+  promise.pledge.holder.village.bay == bay
+    and is_owed(promise.pledge.terms, day)
+    and match promise.status {
+      :active => true
+      :waiting => day != reign.ledger.days_played + 1
+      :ended(_, _) => false
+    }
 }

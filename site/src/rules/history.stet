@@ -5,11 +5,16 @@ import ./promise { Ending, Promise }
 import ./reign { Fate, Reign }
 
 pub fn tally(reign: Reign, ending: Ending) -> Int {
+  claim result
+    == reign.ledger.promises.count(promise => promise.status is :ended(how, _) and how == ending)
+
   reign.ledger.promises.count(promise => promise.ending() == ending)
 }
 
 // Returns the promises that were made in a season.
 pub fn chapter(reign: Reign, season: Season) -> List<Promise> {
+  claim result == reign.ledger.promises.filter(promise => (promise.made_on - 1) / 6 == Int(season))
+
   reign.ledger.promises.filter(promise => season_of(promise.made_on) == season)
 }
 
