@@ -1,5 +1,7 @@
 import test_tabs { css, open_tab }
-import ../playing { loyalties, play_day, promise, resume, wedding_morning }
+import ../playing {
+  eventful_morning, eventful_words, loyalties, play_day, promise, resume, wedding_morning,
+}
 import ../rules/stewards { govern }
 
 with test_tabs
@@ -20,6 +22,29 @@ test "the chronicle quotes each promise, and says how it ended" {
     "I will bring rain to Trencher by the 3rd of Spring.",
     "I will keep Underboard dry on the 3rd of Spring.",
   ]
+}
+
+test "the chronicle, its tapestry and its copy each give all four endings, and the very words" {
+  tab = resume(eventful_morning())
+  tab.click("Abdicate")
+  tab.click("Give them up")
+  holders = ["Hob Saltcellar", "Wren Trestle", "Gammer Latch", "Tansy Castor", "Bram Bristle"]
+  endings: List<Text> = ["Kept", "Never triggered", "Broken", "Released", "Broken"]
+  dates = ["2nd", "2nd", "3rd", "3rd", "4th"].map(nth => "{nth} of Spring")
+  expect tab.texts(css(".tallies li")) == ["1 Kept", "2 Broken", "1 Released", "1 Never triggered"]
+  expect tab.texts(css(".entries q")) == eventful_words
+  expect tab.texts(css(".entries .verdict")) == endings
+  expect tab.texts(css(".entries small")) == dates
+
+  var entries = ""
+  for i, words in eventful_words {
+    expect tab.texts(css(".entries h3"))[i].starts_with("{holders[i]} No. {i + 1} ")
+    expect tab.attribute(css(".strand-{i + 1}"), "data-tip") == "{endings[i]}: “{words}”"
+    entries += "\nNo. {i + 1}, to {holders[i]}: “{words}”\n{endings[i]}, {dates[i]}.\n"
+  }
+
+  tab.click("Keep a copy")
+  expect tab.downloads()[0].text().ends_with(entries)
 }
 
 test "abdicating breaks what's owed, and a new reign starts clean" {

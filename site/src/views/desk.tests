@@ -1,5 +1,5 @@
 import test_tabs { css, open_tab }
-import ../playing { promise, resume, wedding_morning }
+import ../playing { play_day, promise, resume, wedding_morning }
 
 with test_tabs
 
@@ -45,6 +45,25 @@ test "two promises that clash for days on end are posted once, by the first of t
     "I will have the Middle vent open every day through the 3rd of Spring.",
     "I will have the Middle vent shut every day through the 3rd of Spring.",
   ]
+}
+
+test "clashes in two bays are both on the desk, and both in the question" {
+  tab = open_tab("/")
+  promise(tab, "Rain", "By", "3rd of Spring")
+  promise(tab, "Dry weather", "On", "3rd of Spring")
+  play_day(tab)
+  tab.click("Next morning")
+  tab.type("Condition", "Come what may")
+  promise(tab, "Warmth", "Every day through", "5th of Spring")
+  tab.click("West furnace")
+  play_day(tab)
+  tab.click("Next morning")
+  promise(tab, "Rain", "Every day through", "1st of Summer")
+
+  western_clash = "Today, No. 3 needs the West vent shut, and No. 4 needs it open."
+  expect tab.texts(css(".clash")) == [todays_clash, western_clash]
+  tab.click("Play the day")
+  expect tab.has_text(css("dialog"), todays_clash) and tab.has_text(css("dialog"), western_clash)
 }
 
 test "a release costs what the page says, and clears the clash" {

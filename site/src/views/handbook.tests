@@ -22,6 +22,20 @@ test "reading the handbook leaves a half-made promise as it was" {
   expect tab.texts(css(".draft q")) == ["I will bring rain to Trencher by the 2nd of Spring."]
 }
 
+// The game is proved to follow these, as `does` in the charter has them. Change the two together.
+test "the handbook gives the recipes that promises are judged by" {
+  tab = open_tab("/")
+  tab.click("Handbook")
+  expect tab.texts(css(".handbook p"))[..6] == [
+    "Rain. Open the vent on a cloud of 3 or more, with the furnace lit if it’s winter. To thicken a cloud, light the furnace the day before.",
+    "Dry weather. Keep the vent shut, with a cloud of 5 or less.",
+    "Warmth. Light the furnace, and keep the vent shut.",
+    "Sunshine. Keep the vent shut and the furnace cold, with a cloud of 2 or less.",
+    "A breeze. Open the vent, and leave the furnace cold. There’s no breeze in winter.",
+    "Snow. In winter, open the vent on a cloud of 3 or more, and leave the furnace cold.",
+  ]
+}
+
 test "a damaged save starts a new reign, and says so" {
   tab = open_tab("/")
   tab.store(:local, "reign", `{"day":99}`)

@@ -1,5 +1,5 @@
 import test_tabs { css, open_tab }
-import ../playing { assemble, play_day, promise, resume, wedding_morning }
+import ../playing { assemble, eventful_morning, play_day, promise, resume, wedding_morning }
 
 with test_tabs
 
@@ -27,6 +27,11 @@ test "a promise that's waiting is penciled in from tomorrow, and isn't yet a cla
   tab.click("Seal the promise")
   expect tab.texts(css(".day-1 .mark")) == ["1"] and tab.texts(css(".mark.waiting")) == ["2", "2"]
   expect tab.count(css(".clashing")) == 0
+}
+
+test "a promise that ended early leaves the almanac" {
+  tab = resume(eventful_morning())
+  expect tab.texts(css(".mark")) == ["5"] and tab.count(css(".day-7 .in-west .mark")) == 1
 }
 
 test "the wind blows on the night that the almanac gives" {
