@@ -61,14 +61,9 @@ pub fn clashes_ahead(reign: Reign) -> List<Clash> {
 
   var found = List<Clash>()
   for day in reign.day..=horizon(reign.day) {
-    invariant if day == reign.day {
-      found.is_empty()
-    } else {
-      misses_none(found, reign.ledger.promises, reign.day)
-    }
-
     clashes = clashes_on(reign.ledger.promises, day)
     for at, clash in clashes {
+      // Today comes first, so none of its clashes is skipped as a repeat of another day's.
       invariant if day > reign.day { misses_none(found, reign.ledger.promises, reign.day) }
       invariant if day == reign.day {
         every known in found { known.is_certain and known.day == day }

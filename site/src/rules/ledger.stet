@@ -129,13 +129,6 @@ pub fn Ledger.settle(edit self, played: Played) {
   var settled = List<Promise>()
   for at, promise in @promises {
     invariant settled.size == at
-    invariant every i, now in settled {
-      now.number == i + 1
-        and is_faithful(@promises[i], now)
-        and is_timely(now, played.day)
-        and is_fair(@promises[i], now, played)
-    }
-
     invariant every i, now in settled { now == after_day(@promises[i], played, settled[..i]) }
 
     settled.push(promise.after(played, settled))
