@@ -23,35 +23,60 @@ It's written in Stet, whose pages are experimental. This one has been tried only
 
 ## The rules that it keeps
 
+`charter.stet` states the rules a second time, and calls none of the game's code. The proofs hold
+the game to it. The two share only their types, and the tables of who lives in which village and bay.
+
 **Petitioners quote your promises exactly as you made them.**
 
 - Proved: sealing stores the drafted sentence along with its terms, no later move changes or drops
   either, and a petitioner's remark quotes the stored sentence.
-- Only tested: that the sentence says in English what the terms mean, and that the page shows it.
+- Only tested: that the sentence says in English what the terms mean. The tests write out the words
+  for every deed, timing, kind of condition, village and date.
+- Only tested: that the form seals the terms that you chose, and that the page shows each quotation.
 
 **Each promise ends once, as kept, broken, released or never triggered.**
 
 - Proved: a promise that has ended never changes. None is open after its deadline, or after the
-  reign, and the chronicle's four tallies add up to the promises made.
-- Proved: playing a day breaks exactly those promises that were active, due and not done. It counts
-  one as kept only if its deed was done that day, and as never triggered only if it was waiting.
-- Only tested: which weather counts as which deed, which days a promise is due on, when a condition
-  sets one off, and that one is kept on the right day. A separate audit of random reigns checks the
-  last three.
+  reign. Each of the chronicle's tallies counts its own ending, and they add up to the promises made.
+- Proved: playing a day judges each promise by the levers that you set and the morning's cloud, in
+  its holder's bay. It breaks exactly those that were active, due and not done. One for *on* a day,
+  or *every day through* one, is kept only on that day, and one *by* a day as soon as it's done.
+- Proved: a waiting promise is set off by the day on which its condition comes true, and is judged
+  from the next. Otherwise it lapses on the eve of its deadline, or on the day when the promise that
+  it hangs on ends some other way.
+- Proved: leaving office breaks the active promises, and the waiting ones are never triggered. A
+  release ends just the promise that's named, and each village grants only one. Nothing else ends a
+  promise, and each ending is dated the day that it happened.
+- Proved, of a whole reign: a promise is recorded as kept only if the diary of the days played shows
+  it done as promised, and as broken only if it doesn't. One that waited for some weather lapses
+  only if that didn't come in time.
+- Only tested: that the page draws those endings and dates, and puts them in the chronicle's copy.
+  The Handbook's recipes are tested word for word, but only a reader can see that they say what the
+  charter does.
 
 **When two active promises demand opposite settings on one day, the clerk warns you before it's
 played.**
 
-- Proved: the clerk finds every such pair, and reports no other pair of active promises. A day can't
-  be played without her list of them, and the page waits for your yes unless that list is empty. The
-  last part relies on Stet's experimental model of a page.
+- Proved: the clerk finds every such pair for today, both for her desk and for her question. Each
+  clash that she lists there has the right day, bay, lever and promises, and no levers could do both
+  deeds that day. A pair that's at odds over both levers gets one warning.
+- Proved: a day can't be played without her list. Unless that's empty, the page waits for your yes
+  to a question that holds each warning. That part relies on Stet's experimental model of a page.
+  The compiler checks that nothing else plays a day, apart from her rehearsal on a copy.
 - Proved: her silence is safe. If she finds no clash, one setting of a bay's levers does every deed
   that's due there and that could be done by itself. That leaves out whether you have the coal.
-- Only tested: that her warning's words are right, and appear on her desk and in the question.
+- Only tested: her warnings' words, that the desk and the dialog draw them, that she posts the
+  clashes of later days, and her cautions before you seal a promise.
 
-It's also proved that coal never runs below zero, that only a kept promise is priced at a net gain,
-and that a broken one costs more than a refusal. Applying those prices to loyalty is only tested,
-as are the clouds, the petitions, saving, and what's drawn.
+It's also proved that a move that's refused changes nothing, that coal never runs below zero, that
+only a kept promise is priced at a net gain, and that a broken one costs more than a refusal.
+Applying those prices to loyalty is only tested, by an audit of random reigns. The clouds, the
+petitions, saving and what's drawn are only tested too.
+
+The proofs are about the moves within one reign. That each button makes the right move, and that two
+tabs can't play one day twice, is only tested. A save is checked as it's read, for its numbering, its
+deadlines and its coal, but not against its diary. So one that's edited by hand can hold a false
+ending, or other words.
 
 ## Where the brief was silent
 
@@ -67,8 +92,9 @@ as are the clouds, the petitions, saving, and what's drawn.
 ## The code
 
 In site/src, `rules/` has the game, with no vars or views. Start at `reign.stet`, `ledger.stet` and
-`clerk.stet`. `game.stet` holds the saved reign, `scene/` draws the hall and its people, and
-`views/` has the rest of the page.
+`clerk.stet`. `charter.stet` and `evidence.stet` are only for proofs, and must never be merged with
+the code that they check. `game.stet` holds the saved reign, `scene/` draws the hall and its people,
+and `views/` has the rest of the page.
 
 It uses Stet's look, icons, dialog, toasts, tooltips and data table. The almanac isn't a data table,
 since it's a calendar with a column for each day, and has nothing to sort or filter. The condition
