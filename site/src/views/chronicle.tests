@@ -88,3 +88,11 @@ test "the clerk sees a revolt coming, and the chronicle records it" {
   expect tab.has_text(css(".account"), "{rebel.title} rose against you")
   expect tab.has_text(css(".memorials"), "{rebel.title} burns you in effigy")
 }
+
+test "one press of Begin a new reign doesn't erase the chronicle" {
+  tab = resume(govern(1, :glib))
+  quotations = tab.texts(css(".entries q"))
+  tab.click("Begin a new reign")
+  tab.reload()
+  expect not quotations.is_empty() and tab.texts(css(".entries q")) == quotations
+}
