@@ -28,6 +28,10 @@ claim before game.commit_day(seen, heard) {
 // Nothing else plays a day, apart from the clerk's rehearsal on a copy.
 claim never uses Reign.play_day except [game.commit_day, briefing.rehearsed]
 
+// A reign is replaced only once it's over, and the steward has agreed to lose its chronicle.
+claim before game.replace_reign(seen) { seen.phase is :over(_) and dialog.confirm returned true }
+claim never uses Reign.new except [game.first_reign, game.replace_reign]
+
 view Page() {
   <div class="page light">
     <Masthead/>

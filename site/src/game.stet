@@ -12,9 +12,9 @@ import ./rules/reign { Refusal, Reign }
 import ./rules/terms { Terms }
 
 // Everyone's first reign has the same almanac. Later ones are drawn at random.
-const first_seed = 1
+fn first_reign() -> Reign { Reign(1) }
 
-live saved = storage.slot("reign", Reign(first_seed))
+live saved = storage.slot("reign", first_reign())
 
 pub live reign = @saved.value
 pub live is_save_unreadable = @saved.is_unreadable
@@ -92,7 +92,9 @@ pub action abdicate() {
   if is_sure { attempt_as_seen(seen, it => it.abdicate()) }
 }
 
-pub fn begin_again() {
+pub fn begin_again() { replace_reign(copy @reign) }
+
+fn replace_reign(seen: Reign) {
   seed = Random.below(1_000_000_000)
-  attempt_as_seen(copy @reign, it => it = Reign(seed))
+  attempt_as_seen(seen, it => it = Reign(seed))
 }
