@@ -92,7 +92,20 @@ pub action abdicate() {
   if is_sure { attempt_as_seen(seen, it => it.abdicate()) }
 }
 
-pub fn begin_again() { replace_reign(copy @reign) }
+pub action begin_again() {
+  skip if running
+
+  seen = copy @reign
+  if seen.phase is not :over(_) { return }
+  is_sure = await dialog.confirm(
+    "Close this chronicle for good?",
+    detail: "A new reign takes its place. To read it again, keep a copy first.",
+    accept: "Begin anew",
+    decline: "Not yet",
+    is_destructive: true,
+  )
+  if is_sure { replace_reign(seen) }
+}
 
 fn replace_reign(seen: Reign) {
   seed = Random.below(1_000_000_000)

@@ -65,6 +65,7 @@ test "abdicating breaks what's owed, and a new reign starts clean" {
     )
 
   tab.click("Begin a new reign")
+  tab.click("Begin anew")
   expect tab.is_visible("You’ve promised nothing.") and loyalties(tab) == "35 35 35 35 35 35"
 }
 
@@ -93,6 +94,18 @@ test "one press of Begin a new reign doesn't erase the chronicle" {
   tab = resume(govern(1, :glib))
   quotations = tab.texts(css(".entries q"))
   tab.click("Begin a new reign")
+  if each(true, false) { tab.click("Not yet") }
   tab.reload()
   expect not quotations.is_empty() and tab.texts(css(".entries q")) == quotations
+}
+
+test "a late yes doesn't erase the reign that another tab has begun" {
+  (tab, other) = (resume(govern(1, :glib)), open_tab("/"))
+  tab.click("Begin a new reign")
+  other.click("Begin a new reign")
+  other.click("Begin anew")
+  promise(other, "Rain", "By", "3rd of Spring")
+  tab.click("Begin anew")
+  expect tab.is_visible("That moment has passed, Steward.")
+  expect other.texts(css(".ledger q")) == ["I will bring rain to Trencher by the 3rd of Spring."]
 }
