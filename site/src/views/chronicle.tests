@@ -109,3 +109,14 @@ test "a late yes doesn't erase the reign that another tab has begun" {
   expect tab.is_visible("That moment has passed, Steward.")
   expect other.texts(css(".ledger q")) == ["I will bring rain to Trencher by the 3rd of Spring."]
 }
+
+test "a doubter doesn't say that it never came to that, when leaving office broke the promise" {
+  tab = resume(govern(1, :glib, until_day: 3))
+  tab.click("Abdicate")
+  tab.click("Give them up")
+  expect tab.texts(css(".entries .verdict"))[..3] == ["Broken", "Broken", "Never triggered"]
+  expect tab.texts(css(".entries .remark"))[2]
+    == "You told me, If I break my word to Hob Saltcellar (No. 1) before the 6th of Spring, "
+      + "I will make Threshold warm afterward, by that day. "
+      + "You did break it, and were gone before I could hold you to this."
+}
