@@ -6,6 +6,7 @@ import ./calendar { horizon }
 import ./hall { Bay, Levers, Village }
 import ./promise { Ending, Promise }
 import ./reign { Reign }
+import ./remarks { remark_on }
 import ./terms { Condition, Deed, Omen, Terms, Timing }
 
 fn pick<T: Copy + Owned>(edit rng: Rng, items: [T]) -> T { items[rng.below(items.size)] }
@@ -113,6 +114,28 @@ test "erratic reigns reach every ending" {
     List.filled_by(10, seed => erratic_reign(seed)).flat_map(reign => reign.ledger.promises)
   expect Ending.all.all(ending => promises.any(promise => promise.ending() == ending))
   expect promises.count(promise => promise.triggered_on is not none) > 10
+}
+
+// Whether a reader of the chronicle would find that the promise's condition came true in time.
+fn is_seen_to_come_true(promise: Promise, reign: Reign) -> Bool {
+  Terms { condition: some(condition), deadline, .. } = promise.pledge.terms else return false
+  number = condition.promise_number() else return trigger_day(promise, condition, reign) is not none
+  reign.ledger.promises[number - 1].status is :ended(how, day)
+    and day < deadline
+    and (condition, how) is (:kept(_), :kept) | (:broken(_), :broken)
+}
+
+test "whoever speaks of a lapsed promise agrees with the rest of the chronicle" (seed: Int) {
+  for stage in erratic_stages(seed) {
+    var reign = copy stage
+    if reign.phase == :morning { reign.abdicate() }
+    for promise in reign.ledger.promises {
+      if promise.ending() != :never_triggered { continue }
+      denies_it = remark_on(promise).comment is "It never came to that, so we’re square."
+        | "What a useful little word “if” is."
+      expect denies_it != is_seen_to_come_true(promise, reign)
+    }
+  }
 }
 
 // What a village gains or loses by the promises that were made or ended between two stages.
