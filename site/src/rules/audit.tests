@@ -131,8 +131,9 @@ test "whoever speaks of a lapsed promise agrees with the rest of the chronicle" 
     if reign.phase == :morning { reign.abdicate() }
     for promise in reign.ledger.promises {
       if promise.ending() != :never_triggered { continue }
-      denies_it = remark_on(promise).comment is "It never came to that, so we’re square."
-        | "What a useful little word “if” is."
+      denies_it = remark_on(
+        promise, reign.ledger,
+      ).comment is "It never came to that, so we’re square." | "What a useful little word “if” is."
       expect denies_it != is_seen_to_come_true(promise, reign)
     }
   }

@@ -21,17 +21,17 @@ const leads: List<Text> = [
   "You told me,",
 ]
 
-pub fn remark_on(promise: Promise) -> Remark {
+pub fn remark_on(promise: Promise, ledger: Ledger) -> Remark {
   claim result.quotation == promise.pledge.words
 
   Remark {
     lead: leads[promise.number.floor_mod(leads.size)],
     quotation: promise.pledge.words,
-    comment: comment_on(promise),
+    comment: comment_on(promise, ledger),
   }
 }
 
-fn comment_on(promise: Promise) -> Text {
+fn comment_on(promise: Promise, ledger: Ledger) -> Text {
   match promise.status {
     :waiting => "I’m still watching for it."
     :active if promise.triggered_on is not none =>
@@ -40,9 +40,18 @@ fn comment_on(promise: Promise) -> Text {
     :ended(:kept, _) => thanks(promise.pledge.holder)
     :ended(:broken, _) => reproach(promise.pledge.holder)
     :ended(:released, _) => "I let you off, but don’t ask {promise.village().title} again."
+    :ended(:never_triggered, _) if was_dodged(promise, ledger) =>
+      "You did break it, and were gone before I could hold you to this."
     :ended(:never_triggered, _) if promise.pledge.is_hedged => "What a useful little word “if” is."
     :ended(:never_triggered, _) => "It never came to that, so we’re square."
   }
+}
+
+// Leaving office breaks promises without setting off those that hung on their breaking.
+fn was_dodged(lapsed: Promise, ledger: Ledger) -> Bool {
+  terms = lapsed.pledge.terms
+  some(:broken(number)) = terms.condition else return false
+  ledger.find(number)?.status is some(:ended(:broken, day)) and day < terms.deadline
 }
 
 table thanks(person: Person) -> Str {

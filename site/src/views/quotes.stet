@@ -1,9 +1,10 @@
+import ../game
 import ../rules/promise { Promise }
 import ../rules/remarks { mood_of, remark_on }
 import ../scene/portrait { Portrait }
 
 pub view Quote(promise: Promise) {
-  live remark = remark_on(promise)
+  live remark = remark_on(promise, game.reign.ledger)
 
   <p class="remark">"{@remark.lead} " <q>{@remark.quotation}</q> " {@remark.comment}"</p>
 }
