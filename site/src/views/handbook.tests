@@ -42,3 +42,12 @@ test "a damaged save starts a new reign, and says so" {
   tab.reload()
   expect tab.has_text(css(".welcome"), "couldn’t be read") and tab.is_visible("day 1 of 24")
 }
+
+test "an evening's save that has lost its diary doesn't leave the steward stuck" {
+  tab = open_tab("/")
+  play_day(tab)
+  saved = tab.stored(:local, "reign") else panic("nothing was saved")
+  tab.store(:local, "reign", saved.replace(`"diary"`, `"dairy"`))
+  tab.reload()
+  expect tab.is_visible("Play the day") and tab.has_text(css(".welcome"), "couldn’t be read")
+}
