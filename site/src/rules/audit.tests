@@ -5,7 +5,7 @@ import random { Rng }
 import ./calendar { horizon }
 import ./hall { Bay, Levers, Village }
 import ./promise { Ending, Promise }
-import ./reign { Reign }
+import ./reign { Entry, Reign }
 import ./remarks { remark_on }
 import ./terms { Condition, Deed, Omen, Terms, Timing }
 
@@ -199,4 +199,28 @@ test "a reign reads back from its save at every stage" {
   for reign in erratic_stages(each(0..5)) {
     expect json.try_decode<Reign>(json.encode(reign)) == reign
   }
+}
+
+data Tail { diary: List<Entry> }
+Tail is json.Json
+
+// The diary is a save's last field.
+fn as_saved(diary: [Entry]) -> Text { json.encode(Tail { diary })[1..] }
+
+test "a save is refused unless its diary has each day that was played, once and in order" (
+  seed: Int,
+) {
+  var rng = random.new(seed)
+  reign = pick(edit rng, erratic_stages(seed).filter(stage => not stage.diary.is_empty()))
+  var diary = copy reign.diary
+  (from, to) = (rng.below(diary.size), rng.below(diary.size))
+  match rng.below(3) {
+    0 => _ = diary.remove(from)
+    1 => diary.insert(to, reign.diary[from])
+    else => diary.swap(from, to)
+  }
+
+  saved = json.encode(reign).replace(as_saved(reign.diary), as_saved(diary))
+  is_read = json.try_decode<Reign>(saved) is not none
+  expect is_read == (diary == reign.diary)
 }
