@@ -52,7 +52,7 @@ spec fn did_omen_come(promise: Promise, diary: [Entry]) -> Bool {
 // This isn't a claim on Reign's values, since those are tested as a save is read, and any change to
 // the weather would then make old saves unreadable.
 pub spec fn is_truthful(reign: Reign) -> Bool {
-  reign.diary.size == reign.ledger.days_played and every promise in reign.ledger.promises {
+  every promise in reign.ledger.promises {
     fits(promise, reign.diary, reign.phase is :over(_))
   }
 }

@@ -40,6 +40,8 @@ pub type Reign {
   }
   claim if @phase == :evening { @ledger.days_played == @day }
   claim @coal >= 0
+  claim @diary.size == @ledger.days_played
+  claim every i, entry in @diary { entry.played.day == i + 1 }
   // However a reign ends, every promise has ended with it.
   claim if @phase is :over(_) {
     every promise in @ledger.promises { not promise.is_open() }
