@@ -1,4 +1,5 @@
 import ./stewards { govern }
+import ./terms { Condition, Omen }
 
 test "the clerk suggests no way out when the other promise takes up every day" {
   var reign = Reign(1)
@@ -16,4 +17,28 @@ test "the clerk knows which bay a wind will leave without cloud" {
   expect cautions(reign, bram, bram.ask).is_empty()
   expect cautions(reign, bram, Terms { ..bram.ask, deadline: 8 })
     == ["The wind will have swept this bay clear of cloud on the 2nd of Summer."]
+}
+
+const dead_condition = "That condition can’t come true in time, so this would never be triggered."
+
+test "the clerk knows that frost doesn't come in spring, nor thunder from a thin cloud" {
+  reign = Reign(1)
+  hob = reign.audience[0]
+  condition = Condition.weather(each(Omen.frost, :thunder), :cushion)
+  expect cautions(reign, hob, Terms { ..hob.ask, condition }) == [dead_condition]
+}
+
+test "the clerk follows a chain of conditions back to its start" {
+  var reign = Reign(1)
+  (hob, wren) = (copy reign.audience[0], copy reign.audience[1])
+  reign.seal(hob, Terms { deed: :rain, timing: :on_day, deadline: 4 })
+  reign.seal(wren, Terms { deed: :dry, timing: :daily, deadline: 6, condition: :kept(1) })
+  reign.play_day([])
+  reign.pass_night()
+
+  // No. 2 can't bind before the 5th, so it can't be broken before then.
+  gammer = reign.audience[0]
+  terms = Terms { ..gammer.ask, condition: :broken(2) }
+  expect cautions(reign, gammer, Terms { ..terms, deadline: 5 }) == [dead_condition]
+  expect cautions(reign, gammer, Terms { ..terms, deadline: 6 }).is_empty()
 }
