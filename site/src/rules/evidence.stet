@@ -52,9 +52,7 @@ spec fn did_omen_come(promise: Promise, diary: [Entry]) -> Bool {
 // This isn't a claim on Reign's values, since those are tested as a save is read, and any change to
 // the weather would then make old saves unreadable.
 pub spec fn is_truthful(reign: Reign) -> Bool {
-  every promise in reign.ledger.promises {
-    fits(promise, reign.diary, reign.phase is :over(_))
-  }
+  every promise in reign.ledger.promises { fits(promise, reign.diary, reign.phase is :over(_)) }
 }
 
 // An ending has to fit the diary so far, and also whatever days are still to be added.

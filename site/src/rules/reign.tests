@@ -83,3 +83,20 @@ test "a reign reads back as it was saved, unless it has been tampered with" {
   expect json.try_decode<Reign>(saved) == promised_both()
   expect json.try_decode<Reign>(saved.replace(`"number":2`, `"number":1`)) is none
 }
+
+// Returns a morning on which Hob asks for each of these in turn. No wind blows for three nights,
+// and the villages are too loyal to rebel, or to stint on the tithe.
+pub fn staged(day: Day, cloud: Cloud, coal: Int, asks: [Terms]) -> Reign {
+  var seed = 0
+  while [0, 1, 2].any(night => wind_on(seed, day + night) != :still) { seed += 1 }
+
+  var reign = Reign(seed)
+  while reign.day < day {
+    skip_day(edit reign)
+    reign.loyalties = Loyalties { levels: [100; 6] }
+  }
+
+  audience =
+    List.filled_by(asks.size, id => Petition { id, person: :hob, ask: asks[id], speech: "" })
+  Reign { ..reign, audience, clouds: by_bay(_ => cloud), coal }
+}
