@@ -2,6 +2,7 @@
 import ./bargain { deed_worth }
 import ./calendar { Day, date, season_of }
 import ./clerk { Clash, clashes_with }
+import ./foresight { Foresight }
 import ./hall { all_levers, opposite }
 import ./petitions { Petition }
 import ./promise { Promise }
@@ -29,6 +30,10 @@ pub fn cautions(reign: Reign, petition: Petition, terms: Terms) -> List<Text> {
   var trial = copy reign
   trial.seal(petition, terms) catch _ { return [] }
   promise = trial.ledger.promises[reign.ledger.promises.size]
+  foresight = Foresight(reign, terms.deadline)
+  if foresight.first_binding_day(promise, trial.ledger.promises) is none {
+    return ["That condition can’t come true in time, so this would never be triggered."]
+  }
 
   var notes = first_clashes(reign, promise).map(clash => clash_caution(clash, trial))
   if obstacle(reign, promise) is some(note) { notes.push(note) }

@@ -1,3 +1,4 @@
+import ./hall { Bay, Levers, Village }
 import ./stewards { govern }
 import ./terms { Condition, Omen }
 
@@ -41,4 +42,24 @@ test "the clerk follows a chain of conditions back to its start" {
   terms = Terms { ..gammer.ask, condition: :broken(2) }
   expect cautions(reign, gammer, Terms { ..terms, deadline: 5 }) == [dead_condition]
   expect cautions(reign, gammer, Terms { ..terms, deadline: 6 }).is_empty()
+}
+
+test "the clerk counts on the wind to bring a storm, in the bay that it blows toward" {
+  // With no coal, only the third night's westward wind can fill a cloud by the 4th.
+  var reign = Reign(1)
+  for _ in 0..2 {
+    for bay in Bay.all {
+      reign.set_levers(bay, Levers { is_open: true, is_lit: true })
+    }
+
+    reign.play_day([])
+    reign.pass_night()
+  }
+
+  bram = reign.audience[0]
+  notes = [Village.banister, :trencher, :cushion].map(village => {
+    cautions(reign, bram, Terms { ..bram.ask, deadline: 5, condition: :weather(:thunder, village) })
+  })
+
+  expect notes.map(found => found.has(dead_condition)) == [false, true, true]
 }
