@@ -1,6 +1,7 @@
 import ./hall { Bay, Levers, Village }
+import ./reign { staged }
 import ./stewards { govern }
-import ./terms { Condition, Omen }
+import ./terms { Condition, Omen, Timing }
 
 test "the clerk suggests no way out when the other promise takes up every day" {
   var reign = Reign(1)
@@ -62,4 +63,32 @@ test "the clerk counts on the wind to bring a storm, in the bay that it blows to
   })
 
   expect notes.map(found => found.has(dead_condition)) == [false, true, true]
+}
+
+// It's the 2nd of Spring, with 3 sacks left. Gammer and Tansy, in different bays, both want warmth.
+fn short_of_coal() -> Reign {
+  var reign = Reign(1)
+  for bay in Bay.all { reign.set_levers(bay, Levers { is_lit: true }) }
+  reign.play_day([])
+  reign.pass_night()
+  reign
+}
+
+test "the clerk counts the coal that promises need, in all the bays together" {
+  var reign = short_of_coal()
+  (gammer, tansy) = (copy reign.audience[0], copy reign.audience[1])
+  two_days = Terms { deed: :warmth, timing: :daily, deadline: 3 }
+  expect cautions(reign, gammer, two_days).is_empty()
+  reign.seal(gammer, two_days)
+  expect cautions(reign, tansy, tansy.ask).is_empty()
+  expect cautions(reign, tansy, Terms { ..two_days, deadline: 5 })
+    == ["Your promises would need at least 6 sacks of coal this season, and you have 3."]
+}
+
+test "the clerk knows when a cloud can't be brewed in time" {
+  rain = Terms { deed: :rain, timing: each(Timing.on_day, :by_day), deadline: 9 }
+  reign = staged(8, 0, 6, [rain])
+  expect cautions(reign, reign.audience[0], rain)
+    == ["That can’t be done in time, with the cloud and the coal as they are."]
+  expect cautions(reign, reign.audience[0], Terms { ..rain, deadline: 10 }).is_empty()
 }
