@@ -8,9 +8,9 @@ import ./promise { Promise }
 import ./reign { Reign, staged }
 import ./terms { Condition, Deed, Omen, Terms, Timing }
 
-// `notes` has the cautions about the newest promise, and `futures` has every morning and evening
-// that can follow from sealing it.
-data Trial { notes: List<Text>, futures: List<Reign> }
+// `notes` has the cautions about the newest promise, and `all_notes` those about any. `futures` has
+// every morning and evening that can follow.
+data Trial { notes: List<Text>, all_notes: List<Text>, futures: List<Reign> }
 
 fn Trial.says(self, words: Str) -> Bool { @notes.any(note => note.contains(words)) }
 
@@ -45,13 +45,15 @@ fn try_out(edit rng: Rng, promises: [(Deed, Condition?)]) -> Trial? {
     asks.push(Terms { deed, timing: pick(edit rng, Timing.all), deadline, condition })
   }
 
-  var reign = staged(today, rng.below(7), rng.below(4), asks), notes = List<Text>()
+  var reign = staged(today, rng.below(7), rng.below(4), asks)
+  var notes = List<Text>(), all_notes = List<Text>()
   for petition in copy reign.audience {
     notes = cautions(reign, petition, petition.ask)
+    all_notes.extend(notes)
     reign.seal(petition, petition.ask) catch _ { return none }
   }
 
-  Trial { notes, futures: futures_of(reign, today + 3) }
+  Trial { notes, all_notes, futures: futures_of(reign, today + 3) }
 }
 
 fn any_deed(edit rng: Rng) -> Deed { pick(edit rng, Deed.all) }
@@ -81,6 +83,8 @@ fn any_promises(edit rng: Rng) -> List<(Deed, Condition?)> {
 
 fn is_set_off(promise: Promise) -> Bool { promise.triggered_on is not none }
 
+fn is_kept(promise: Promise) -> Bool { promise.status is :ended(:kept, _) }
+
 test "she says just when some weather, or a chain of vents, can't come in time" (seed: Int) {
   var rng = random.new(seed)
   var chain: List<(Deed, Condition?)> = [(:open_vent, any_condition(edit rng, 0))]
@@ -90,9 +94,25 @@ test "she says just when some weather, or a chain of vents, can't come in time" 
   expect trial.says("can’t come true") != trial.can_be(is_set_off)
 }
 
+test "she cautions against a lone promise just when no play could keep it" (seed: Int) {
+  var rng = random.new(seed)
+  deed = any_deed(edit rng)
+  trial = try_out(edit rng, [(deed, none)]) else panic("it wasn't sealed")
+  expect trial.notes.is_empty() == trial.can_be(is_kept)
+}
+
+test "she speaks of coal just when there's too little to keep every promise" (seed: Int) {
+  var rng = random.new(seed)
+  promises: List<(Deed, Condition?)> = List.filled(rng.between(1, 4), (:warmth, none))
+  trial = try_out(edit rng, promises) else panic("they weren't sealed")
+  expect trial.all_notes.any(note => note.contains("coal"))
+    != trial.futures.any(reign => reign.ledger.promises.all(is_kept))
+}
+
 test "whatever is promised, she never rules out what could happen" (seed: Int) {
   var rng = random.new(seed)
   promises = any_promises(edit rng)
   trial = try_out(edit rng, promises) else return
   expect not (trial.says("can’t come true") and trial.can_be(is_set_off))
+  expect not (trial.says("can’t be done") and trial.can_be(is_kept))
 }
