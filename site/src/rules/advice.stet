@@ -1,14 +1,14 @@
 // What the steward is told about a promise before sealing it.
 import ./bargain { deed_worth }
-import ./calendar { Day, date, season_of }
+import ./calendar { Day, date, day_of_season, season_length, season_of }
 import ./clerk { Clash, clashes_with }
 import ./foresight { Foresight }
-import ./hall { all_levers, opposite }
+import ./hall { Bay, opposite }
 import ./petitions { Petition }
 import ./promise { Promise }
 import ./reign { Reign }
 import ./terms { Terms, is_in_season }
-import ./weather { weather_of, wind_on }
+import ./weather { wind_on }
 
 // Returns why these terms can't be sealed, if they can't.
 pub fn objection(reign: Reign, petition: Petition, terms: Terms) -> Text? {
@@ -30,13 +30,13 @@ pub fn cautions(reign: Reign, petition: Petition, terms: Terms) -> List<Text> {
   var trial = copy reign
   trial.seal(petition, terms) catch _ { return [] }
   promise = trial.ledger.promises[reign.ledger.promises.size]
-  foresight = Foresight(reign, terms.deadline)
+  foresight = Foresight(reign, promise)
   if foresight.first_binding_day(promise, trial.ledger.promises) is none {
     return ["That condition can’t come true in time, so this would never be triggered."]
   }
 
   var notes = first_clashes(reign, promise).map(clash => clash_caution(clash, trial))
-  if obstacle(reign, promise) is some(note) { notes.push(note) }
+  if obstacle(trial, promise, foresight) is some(note) { notes.push(note) }
   notes
 }
 
@@ -69,15 +69,43 @@ fn clash_caution(clash: Clash, trial: Reign) -> Text {
     + "and this needs it {opposite(clash.setting).name}.{way_out(clash, trial)}"
 }
 
-fn obstacle(reign: Reign, promise: Promise) -> Text? {
+fn obstacle(trial: Reign, promise: Promise, foresight: Foresight) -> Text? {
   terms = promise.pledge.terms
-  if is_out_of_season(terms, reign.day) { return "{terms.deed.title} is out of season then." }
-  if promise.status == :active
-      and promise.is_due_on(reign.day)
-      and not can_be_done_today(reign, promise) {
-    return "That can’t be done today, with the cloud as it is."
+  if is_out_of_season(terms, trial.day) { return "{terms.deed.title} is out of season then." }
+  if coal_shortage(trial, promise) is some(note) { return note }
+  if sweeping_wind(trial, promise) is some(note) { return note }
+  if foresight.first_day_kept(promise, trial.ledger.promises) is not none { return none }
+  if terms.deadline == trial.day { return "That can’t be done today, with the cloud as it is." }
+
+  when = if terms.timing == :daily { "every day" } else { "in time" }
+  "That can’t be done {when}, with the cloud and the coal as they are."
+}
+
+// Counts only up to the next tithe, since its size isn't known yet.
+fn coal_shortage(trial: Reign, promise: Promise) -> Text? {
+  if sacks_needed([promise], promise.bay(), trial.day) == 0 { return none }
+  needed = Bay.all.sum(bay => sacks_needed(trial.ledger.promises, bay, trial.day))
+  if needed <= trial.coal { return none }
+
+  sacks = needed.with_noun("sack", "sacks")
+  "Your promises would need at least {sacks} of coal this season, and you have {trial.coal}."
+}
+
+fn sacks_needed(promises: [Promise], bay: Bay, today: Day) -> Int {
+  active = promises.filter(promise => promise.status == :active and promise.bay() == bay)
+  var sacks = 0
+  for day in today..=today + season_length - day_of_season(today) {
+    due = active.filter(promise => promise.demands(:lit, day))
+
+    // A promise that's due by a day can share any earlier day's fire.
+    if due.any(promise => promise.pledge.terms.timing != :by_day or sacks == 0) { sacks += 1 }
   }
 
+  sacks
+}
+
+fn sweeping_wind(reign: Reign, promise: Promise) -> Text? {
+  terms = promise.pledge.terms
   if terms.deed is not :rain | :snow { return none }
   for night in reign.day..terms.deadline {
     is_swept =
@@ -98,11 +126,4 @@ fn is_out_of_season(terms: Terms, today: Day) -> Bool {
     :by_day => not (suits_today or suits_deadline)
     :daily => not (suits_today and suits_deadline)
   }
-}
-
-fn can_be_done_today(reign: Reign, promise: Promise) -> Bool {
-  all_levers.any(levers => {
-    weather = weather_of(season_of(reign.day), reign.clouds.at(promise.bay()), levers)
-    promise.pledge.terms.deed.is_done(levers, weather)
-  })
 }

@@ -3,7 +3,7 @@
 import ./calendar { Day, season_of }
 import ./hall { Bay, ByBay, Levers, all_levers }
 import ./loyalty { Loyalties, most_loyalty }
-import ./promise { Promise }
+import ./promise { Played, Promise }
 import ./reign { Reign, fuel_for, is_tithe_day }
 import ./terms { Condition }
 import ./weather { Cloud, Weather, clouds_after_night, weather_of, wind_on }
@@ -23,12 +23,14 @@ pub type Foresight { today: Day, chances: List<Chance> }
 // Each sky that a morning could have, with the most coal that could be left by then.
 type Mornings = Map<ByBay<Cloud>, Int>
 
-pub fn Foresight.new(reign: Reign, last_day: Day) -> Foresight {
+// Looks as far as this promise's deadline, by every way that doesn't break it sooner.
+pub fn Foresight.new(reign: Reign, promise: Promise) -> Foresight {
+  deadline = promise.pledge.terms.deadline
   var chances = List<Chance>(), mornings = Mornings()
   mornings[reign.clouds] = reign.coal
-  for day in reign.day..=last_day {
+  for day in reign.day..=deadline {
     for bay in Bay.all { chances.append(chances_in(bay, day, mornings)) }
-    if day < last_day { mornings = after_night(mornings, day, reign.seed) }
+    if day < deadline { mornings = after_night(mornings, day, reign.seed, promise) }
   }
 
   Foresight { today: reign.day, chances }
@@ -53,13 +55,15 @@ fn chances_in(bay: Bay, day: Day, mornings: Mornings) -> List<Chance> {
   chances
 }
 
-fn after_night(mornings: Mornings, day: Day, seed: Int) -> Mornings {
+fn after_night(mornings: Mornings, day: Day, seed: Int, promise: Promise) -> Mornings {
+  is_owed = promise.status == :active and promise.is_due_on(day)
   wind = wind_on(seed, day)
   tithe = if is_tithe_day(day) { best_tithe } else { 0 }
   var next = Mornings()
   for clouds, coal in mornings {
     for levers in all_settings {
       if fuel_for(levers) > coal { continue }
+      if is_owed and not promise.is_done_on(Played { day, clouds, levers }) { continue }
       edit most = next.get_or_insert(clouds_after_night(season_of(day), clouds, levers, wind), 0)
       most = max(most, coal - fuel_for(levers) + tithe)
     }
@@ -93,7 +97,7 @@ fn Foresight.first_day_broken(self, promise: Promise, promises: [Promise]) -> Da
   if promise.is_due_on(first) { first } else { promise.pledge.terms.deadline }
 }
 
-fn Foresight.first_day_kept(self, promise: Promise, promises: [Promise]) -> Day? {
+pub fn Foresight.first_day_kept(self, promise: Promise, promises: [Promise]) -> Day? {
   terms = promise.pledge.terms
   binds_on = try @first_binding_day(promise, promises)
   first = if terms.timing == :by_day { binds_on } else { terms.deadline }
