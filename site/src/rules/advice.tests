@@ -92,3 +92,24 @@ test "the clerk knows when a cloud can't be brewed in time" {
     == ["That can’t be done in time, with the cloud and the coal as they are."]
   expect cautions(reign, reign.audience[0], Terms { ..rain, deadline: 10 }).is_empty()
 }
+
+test "the clerk doesn't suggest doing sooner what can't be done sooner" {
+  var reign = Reign(1)
+  (hob, wren) = (copy reign.audience[0], copy reign.audience[1])
+  reign.seal(hob, Terms { ..hob.ask, deadline: 2 })
+  expect cautions(reign, wren, Terms { ..wren.ask, deadline: 2 })
+    == ["On the 2nd of Spring, No. 1 needs the Middle vent open, and this needs it shut."]
+}
+
+test "a promise doesn't clash with the one whose ending sets it off" {
+  var reign = Reign(1)
+  (hob, wren) = (copy reign.audience[0], copy reign.audience[1])
+  reign.seal(hob, hob.ask)
+  expect cautions(reign, wren, Terms { ..wren.ask, condition: :kept(1) }).is_empty()
+}
+
+test "snow that waits for a frost isn't out of season, though it's promised in autumn" {
+  snow = Terms { deed: :snow, timing: :daily, deadline: 20, condition: :weather(:frost, :cushion) }
+  reign = staged(17, 3, 6, [snow])
+  expect cautions(reign, reign.audience[0], snow).is_empty()
+}
