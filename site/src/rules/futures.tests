@@ -2,7 +2,8 @@
 // and then plays the next four days in every way that there is.
 import random { Rng }
 import ./advice { cautions }
-import ./calendar { Day }
+import ./calendar { Day, date }
+import ./clerk { Clash }
 import ./hall { all_levers }
 import ./promise { Promise }
 import ./reign { Reign, staged }
@@ -16,6 +17,10 @@ fn Trial.says(self, words: Str) -> Bool { @notes.any(note => note.contains(words
 
 fn Trial.can_be(self, is_so: fn(Promise) -> Bool) -> Bool {
   @futures.any(reign => is_so(reign.ledger.promises.last() else panic("nothing was sealed")))
+}
+
+fn Trial.clashes(self) -> List<Clash> {
+  @futures.filter(reign => reign.phase == :morning).flat_map(reign => reign.clashes_today())
 }
 
 fn pick<T: Copy + Owned>(edit rng: Rng, items: [T]) -> T { items[rng.below(items.size)] }
@@ -35,16 +40,20 @@ fn futures_of(morning: Reign, last_day: Int) -> List<Reign> {
   found
 }
 
-// Each promise is given a timing and a deadline at random. Returns none if one can't be sealed.
+// Each promise is given a timing and a deadline at random.
 fn try_out(edit rng: Rng, promises: [(Deed, Condition?)]) -> Trial? {
-  days: List<Day> = [2, 8, 11, 14, 17, 19]
-  today = pick(edit rng, days)
+  today = any_day(edit rng)
   var asks = List<Terms>()
   for (deed, condition) in promises {
     deadline = today + max(rng.below(4), rng.below(4))
     asks.push(Terms { deed, timing: pick(edit rng, Timing.all), deadline, condition })
   }
 
+  play_out(edit rng, today, asks)
+}
+
+// Returns none if one of the promises can't be sealed.
+fn play_out(edit rng: Rng, today: Day, asks: [Terms]) -> Trial? {
   var reign = staged(today, rng.below(7), rng.below(4), asks)
   var notes = List<Text>(), all_notes = List<Text>()
   for petition in copy reign.audience {
@@ -56,6 +65,9 @@ fn try_out(edit rng: Rng, promises: [(Deed, Condition?)]) -> Trial? {
   Trial { notes, all_notes, futures: futures_of(reign, today + 3) }
 }
 
+// These are in each season, and just before two of the tithes.
+fn any_day(edit rng: Rng) -> Day { pick(edit rng, [2, 8, 11, 14, 17, 19]) }
+
 fn any_deed(edit rng: Rng) -> Deed { pick(edit rng, Deed.all) }
 
 fn any_omen(edit rng: Rng) -> Condition? { :weather(pick(edit rng, Omen.all), :trencher) }
@@ -64,12 +76,13 @@ fn hung_on(edit rng: Rng, number: Int) -> Condition? {
   if rng.chance(0.5) { :kept(number) } else { :broken(number) }
 }
 
+fn any_ending(edit rng: Rng, older: Int) -> Condition? {
+  number = rng.below(older + 1)
+  if number == 0 { none } else { hung_on(edit rng, number) }
+}
+
 fn any_condition(edit rng: Rng, older: Int) -> Condition? {
-  match rng.below(older + 2) {
-    0 => none
-    1 => any_omen(edit rng)
-    drawn => hung_on(edit rng, drawn - 1)
-  }
+  if rng.chance(0.4) { any_omen(edit rng) } else { any_ending(edit rng, older) }
 }
 
 fn any_promises(edit rng: Rng) -> List<(Deed, Condition?)> {
@@ -84,6 +97,10 @@ fn any_promises(edit rng: Rng) -> List<(Deed, Condition?)> {
 fn is_set_off(promise: Promise) -> Bool { promise.triggered_on is not none }
 
 fn is_kept(promise: Promise) -> Bool { promise.status is :ended(:kept, _) }
+
+fn is_kept_early(promise: Promise) -> Bool {
+  promise.status is :ended(:kept, day) and day < promise.pledge.terms.deadline
+}
 
 test "she says just when some weather, or a chain of vents, can't come in time" (seed: Int) {
   var rng = random.new(seed)
@@ -109,10 +126,43 @@ test "she speaks of coal just when there's too little to keep every promise" (se
     != trial.futures.any(reign => reign.ledger.promises.all(is_kept))
 }
 
+test "she says that one could be done sooner just when some play does it sooner" (seed: Int) {
+  var rng = random.new(seed)
+  today = any_day(edit rng)
+  deed = pick(edit rng, Deed.all.filter(deed => deed.is_weather))
+  contrary: Deed = if deed is :rain | :breeze | :snow { :shut_vent } else { :open_vent }
+  deadline = today + rng.below(3)
+  var asks = [
+    Terms { deed, timing: :by_day, deadline },
+    Terms { deed: contrary, timing: :on_day, deadline },
+  ]
+  rng.shuffle(edit asks)
+  trial = play_out(edit rng, today, asks) else panic("they weren't sealed")
+  expect trial.says("sooner")
+    == trial.futures.any(reign => reign.ledger.promises.any(is_kept_early))
+}
+
+test "she names the first day that two promises could clash, and none if they never could" (
+  seed: Int,
+) {
+  var rng = random.new(seed)
+  var deeds = [Deed.open_vent, :cold_furnace, :shut_vent]
+  rng.shuffle(edit deeds[..2])
+  promises = List.filled_by(3, older => (deeds[older], any_ending(edit rng, older)))
+  trial = try_out(edit rng, promises) else return
+  match trial.clashes().map(clash => clash.day).min() {
+    some(day) => expect trial.says("On the {date(day)}, No.")
+    none => expect not trial.says("this needs it")
+  }
+}
+
 test "whatever is promised, she never rules out what could happen" (seed: Int) {
   var rng = random.new(seed)
   promises = any_promises(edit rng)
   trial = try_out(edit rng, promises) else return
   expect not (trial.says("can’t come true") and trial.can_be(is_set_off))
   expect not (trial.says("can’t be done") and trial.can_be(is_kept))
+  for clash in trial.clashes() {
+    if clash.second == promises.size { expect trial.says("No. {clash.first} needs") }
+  }
 }
