@@ -1,6 +1,6 @@
 // What the steward is told about a promise before sealing it.
 import ./bargain { deed_worth }
-import ./calendar { Day, date, day_of_season, season_length, season_of }
+import ./calendar { Day, date, end_of_season, season_of }
 import ./clerk { Clash, clashes_with }
 import ./foresight { Foresight }
 import ./hall { Bay, opposite }
@@ -31,22 +31,23 @@ pub fn cautions(reign: Reign, petition: Petition, terms: Terms) -> List<Text> {
   trial.seal(petition, terms) catch _ { return [] }
   promise = trial.ledger.promises[reign.ledger.promises.size]
   foresight = Foresight(reign, promise)
-  if foresight.first_binding_day(promise, trial.ledger.promises) is none {
-    return ["That condition can’t come true in time, so this would never be triggered."]
-  }
+  binds_on = foresight.first_binding_day(promise)
+    else return ["That condition can’t come true in time, so this would never be triggered."]
 
-  var notes = first_clashes(reign, promise).map(clash => clash_caution(clash, trial))
-  if obstacle(trial, promise, foresight) is some(note) { notes.push(note) }
+  var notes =
+    first_clashes(reign, promise, foresight).map(clash => clash_caution(clash, trial, foresight))
+  if obstacle(trial, promise, binds_on, foresight) is some(note) { notes.push(note) }
   notes
 }
 
 // Returns the earliest clash with each of the other promises.
-fn first_clashes(reign: Reign, promise: Promise) -> List<Clash> {
+fn first_clashes(reign: Reign, promise: Promise, foresight: Foresight) -> List<Clash> {
+  promises = reign.ledger.promises
   var found = List<Clash>()
   for day in reign.day..=promise.pledge.terms.deadline {
-    for clash in clashes_with(reign.ledger.promises, promise, day) {
-      // A promise that's waiting for its condition can't bind before tomorrow.
-      if day == reign.day and not clash.is_certain { continue }
+    for clash in clashes_with(promises, promise, day) {
+      other = promises[clash.first - 1]
+      if not foresight.can_bind_together(other, promise, day) { continue }
       if not found.any(known => known.first == clash.first) { found.push(clash) }
     }
   }
@@ -54,27 +55,30 @@ fn first_clashes(reign: Reign, promise: Promise) -> List<Clash> {
   found
 }
 
-fn way_out(clash: Clash, trial: Reign) -> Text {
+fn way_out(clash: Clash, trial: Reign, foresight: Foresight) -> Text {
   if not clash.is_certain { return " It all hangs on a condition." }
 
   promises = trial.ledger.promises
-  timings = [clash.first, clash.second].map(number => promises[number - 1].pledge.terms.timing)
-  has_spare_day = clash.day > trial.day and timings.has(:by_day) and not timings.has(:daily)
+  pair = [clash.first, clash.second].map(number => promises[number - 1])
+  if pair.any(promise => promise.pledge.terms.timing == :daily) { return "" }
+
+  has_spare_day =
+    pair.any(promise => foresight.first_day_kept(promise) is some(day) and day < clash.day)
   if has_spare_day { " You could do one of them sooner." } else { "" }
 }
 
-fn clash_caution(clash: Clash, trial: Reign) -> Text {
+fn clash_caution(clash: Clash, trial: Reign, foresight: Foresight) -> Text {
   lever = "{clash.bay.title} {clash.setting.lever}"
   "On the {date(clash.day)}, No. {clash.first} needs the {lever} {clash.setting.name}, "
-    + "and this needs it {opposite(clash.setting).name}.{way_out(clash, trial)}"
+    + "and this needs it {opposite(clash.setting).name}.{way_out(clash, trial, foresight)}"
 }
 
-fn obstacle(trial: Reign, promise: Promise, foresight: Foresight) -> Text? {
+fn obstacle(trial: Reign, promise: Promise, binds_on: Day, foresight: Foresight) -> Text? {
   terms = promise.pledge.terms
-  if is_out_of_season(terms, trial.day) { return "{terms.deed.title} is out of season then." }
+  if is_out_of_season(terms, binds_on) { return "{terms.deed.title} is out of season then." }
   if coal_shortage(trial, promise) is some(note) { return note }
-  if sweeping_wind(trial, promise) is some(note) { return note }
-  if foresight.first_day_kept(promise, trial.ledger.promises) is not none { return none }
+  if sweeping_wind(trial, promise, binds_on) is some(note) { return note }
+  if foresight.first_day_kept(promise) is not none { return none }
   if terms.deadline == trial.day { return "That can’t be done today, with the cloud as it is." }
 
   when = if terms.timing == :daily { "every day" } else { "in time" }
@@ -94,7 +98,7 @@ fn coal_shortage(trial: Reign, promise: Promise) -> Text? {
 fn sacks_needed(promises: [Promise], bay: Bay, today: Day) -> Int {
   active = promises.filter(promise => promise.status == :active and promise.bay() == bay)
   var sacks = 0
-  for day in today..=today + season_length - day_of_season(today) {
+  for day in today..=end_of_season(today) {
     due = active.filter(promise => promise.demands(:lit, day))
 
     // A promise that's due by a day can share any earlier day's fire.
@@ -104,10 +108,10 @@ fn sacks_needed(promises: [Promise], bay: Bay, today: Day) -> Int {
   sacks
 }
 
-fn sweeping_wind(reign: Reign, promise: Promise) -> Text? {
+fn sweeping_wind(reign: Reign, promise: Promise, binds_on: Day) -> Text? {
   terms = promise.pledge.terms
   if terms.deed is not :rain | :snow { return none }
-  for night in reign.day..terms.deadline {
+  for night in max(reign.day, binds_on - 1)..terms.deadline {
     is_swept =
       (wind_on(reign.seed, night), promise.bay()) is (:eastward, :west) | (:westward, :east)
     if is_swept and promise.is_due_on(night + 1) {
@@ -118,12 +122,12 @@ fn sweeping_wind(reign: Reign, promise: Promise) -> Text? {
   none
 }
 
-fn is_out_of_season(terms: Terms, today: Day) -> Bool {
-  suits_today = is_in_season(terms.deed, season_of(today))
+fn is_out_of_season(terms: Terms, binds_on: Day) -> Bool {
+  suits_start = is_in_season(terms.deed, season_of(binds_on))
   suits_deadline = is_in_season(terms.deed, season_of(terms.deadline))
   match terms.timing {
     :on_day => not suits_deadline
-    :by_day => not (suits_today or suits_deadline)
-    :daily => not (suits_today and suits_deadline)
+    :by_day => not (suits_start or suits_deadline)
+    :daily => not (suits_start and suits_deadline)
   }
 }

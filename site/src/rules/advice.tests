@@ -113,3 +113,33 @@ test "snow that waits for a frost isn't out of season, though it's promised in a
   reign = staged(17, 3, 6, [snow])
   expect cautions(reign, reign.audience[0], snow).is_empty()
 }
+
+test "a promise of a cold furnace can't be broken without the coal" {
+  cold = Terms { deed: :cold_furnace, timing: :by_day, deadline: 19 }
+  amends = Terms { deed: :open_vent, timing: :by_day, deadline: 20, condition: :broken(1) }
+  coal = each(0, 1, 2)
+  var reign = staged(17, 3, coal, [cold, amends])
+  reign.seal(copy reign.audience[0], cold)
+  expect cautions(reign, reign.audience[0], amends).has(dead_condition) == (coal < 2)
+}
+
+test "nothing can hang on a promise whose own condition went with a release" {
+  var reign = govern(1, :glib, until_day: 3)
+  bram = copy reign.audience[0]
+  terms = Terms { ..bram.ask, condition: :kept(3) }
+  expect cautions(reign, bram, terms).is_empty()
+  reign.beg_release(1)
+  expect cautions(reign, bram, terms) == [dead_condition]
+}
+
+test "the clerk doesn't mind a wind that blows before a promise could bind" {
+  // The third night's wind clears Tansy's bay, and No. 3 can't be kept before the 4th.
+  var reign = govern(1, :glib, until_day: 2)
+  (gammer, tansy) = (copy reign.audience[0], copy reign.audience[1])
+  reign.seal(gammer, gammer.ask)
+  rain = Terms { deed: :rain, timing: :daily, deadline: 6, condition: :kept(3) }
+  pledge = reign.draft(Petition { ..tansy, ask: rain }, rain) else panic("it's just what she asked")
+  promise = Promise { number: 4, made_on: 2, pledge, status: :waiting }
+  expect Foresight(reign, promise).first_binding_day(promise) == 5
+  expect sweeping_wind(reign, promise, 4) is not none and sweeping_wind(reign, promise, 5) is none
+}

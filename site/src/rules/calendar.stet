@@ -22,6 +22,8 @@ pub table season_of(day: Day) -> Season {
 
 pub fn day_of_season(day: Day) -> Int { (day - 1) % season_length + 1 }
 
+pub fn end_of_season(day: Day) -> Day { day + season_length - day_of_season(day) }
+
 // Nobody in the hall plans beyond the end of next season.
 pub table horizon(today: Day) -> Day {
   1..=6  => 12

@@ -1,12 +1,12 @@
 // What could still happen, however the levers are set from this morning on. The clerk supposes that
 // each tithe is ample, and that no promise gets in another's way, so what she rules out is certain.
-import ./calendar { Day, season_of }
+import ./calendar { Day, end_of_season, season_of }
 import ./hall { Bay, ByBay, Levers, all_levers }
 import ./loyalty { Loyalties, most_loyalty }
-import ./promise { Played, Promise }
+import ./promise { Ending, Played, Promise }
 import ./reign { Reign, fuel_for, is_tithe_day }
-import ./terms { Condition }
 import ./weather { Cloud, Weather, clouds_after_night, weather_of, wind_on }
+import ./terms { Terms }
 
 const best_tithe = Loyalties { levels: [most_loyalty; 6] }.tithe()
 
@@ -18,7 +18,7 @@ const all_settings: List<ByBay<Levers>> = all_levers.flat_map(west => {
 data Chance { day: Day, bay: Bay, levers: Levers, weather: Weather }
 
 // The chances are in order of their days.
-pub type Foresight { today: Day, chances: List<Chance> }
+pub type Foresight { today: Day, coal: Int, promises: List<Promise>, chances: List<Chance> }
 
 // Each sky that a morning could have, with the most coal that could be left by then.
 type Mornings = Map<ByBay<Cloud>, Int>
@@ -33,7 +33,7 @@ pub fn Foresight.new(reign: Reign, promise: Promise) -> Foresight {
     if day < deadline { mornings = after_night(mornings, day, reign.seed, promise) }
   }
 
-  Foresight { today: reign.day, chances }
+  Foresight { today: reign.day, coal: reign.coal, promises: reign.ledger.promises, chances }
 }
 
 fn chances_in(bay: Bay, day: Day, mornings: Mornings) -> List<Chance> {
@@ -73,37 +73,80 @@ fn after_night(mornings: Mornings, day: Day, seed: Int, promise: Promise) -> Mor
 }
 
 // Returns the first day on which a promise could be active, or none if it never could again.
-pub fn Foresight.first_binding_day(self, promise: Promise, promises: [Promise]) -> Day? {
+pub fn Foresight.first_binding_day(self, promise: Promise) -> Day? {
   if promise.status == :active { return @today }
   if not promise.is_open() { return none }
 
-  terms = promise.pledge.terms
-  met_on = try @first_day_met(try terms.condition, promises[..promise.number - 1])
-  if met_on < terms.deadline { met_on + 1 } else { none }
+  met_on = try @first_day_set_off(promise)
+  if met_on < promise.pledge.terms.deadline { met_on + 1 } else { none }
 }
 
-fn Foresight.first_day_met(self, condition: Condition, earlier: [Promise]) -> Day? {
-  match condition {
+// Returns the promise that this one hangs on, which has to be older.
+fn Foresight.parent_of(self, promise: Promise) -> read Promise? {
+  number = try promise.pledge.terms.condition?.promise_number()
+  @promises[..promise.number - 1].first_where(older => older.number == number)
+}
+
+fn Foresight.first_day_set_off(self, promise: Promise) -> Day? {
+  match try promise.pledge.terms.condition {
     :weather(omen, village) => @chances.first_where(
       chance => chance.bay == village.bay and omen.is_seen_in(chance.weather)
     )?.day
-    :kept(number) => @first_day_kept(try earlier.get(number - 1), earlier)
-    :broken(number) => @first_day_broken(try earlier.get(number - 1), earlier)
+    :kept(_) => @first_day_kept(try @parent_of(promise))
+    :broken(_) => @first_day_broken(try @parent_of(promise))
   }
 }
 
-fn Foresight.first_day_broken(self, promise: Promise, promises: [Promise]) -> Day? {
-  first = try @first_binding_day(promise, promises)
-  if promise.is_due_on(first) { first } else { promise.pledge.terms.deadline }
+fn Foresight.first_day_broken(self, promise: Promise) -> Day? {
+  first = try @first_binding_day(promise)
+  if @keeps_itself(promise) { return none }
+  @chances.first_where(chance => {
+    chance.bay == promise.bay()
+      and chance.day >= first
+      and promise.is_due_on(chance.day)
+      and not promise.pledge.terms.deed.is_done(chance.levers, chance.weather)
+  })?.day
 }
 
-pub fn Foresight.first_day_kept(self, promise: Promise, promises: [Promise]) -> Day? {
+// A furnace is sure to be cold by a day if there isn't the coal to light it until then.
+fn Foresight.keeps_itself(self, promise: Promise) -> Bool {
+  Terms { deed: :cold_furnace, timing: :by_day, deadline, .. } =
+    promise.pledge.terms else return false
+  promise.status == :active and min(deadline, end_of_season(@today)) - @today + 1 > @coal
+}
+
+pub fn Foresight.first_day_kept(self, promise: Promise) -> Day? {
   terms = promise.pledge.terms
-  binds_on = try @first_binding_day(promise, promises)
+  binds_on = try @first_binding_day(promise)
   first = if terms.timing == :by_day { binds_on } else { terms.deadline }
   @chances.first_where(chance => {
     chance.bay == promise.bay()
       and first <= chance.day <= terms.deadline
       and terms.deed.is_done(chance.levers, chance.weather)
   })?.day
+}
+
+// Whether these two promises could both be active on this day.
+pub fn Foresight.can_bind_together(self, older: Promise, newer: Promise, day: Day) -> Bool {
+  older_start = @first_binding_day(older) else return false
+  newer_start = @first_binding_day(newer) else return false
+  if day < max(older_start, newer_start) { return false }
+
+  awaited = @endings_awaited(older)
+  @endings_awaited(newer).all((number, ending) => {
+    number != older.number and (awaited.get(number) else ending) == ending
+  })
+}
+
+// Returns how each promise up the chain has to end, by its number, for this one to be set off.
+fn Foresight.endings_awaited(self, promise: Promise) -> Map<Int, Ending> {
+  parent = @parent_of(promise) else return Map()
+  var endings = @endings_awaited(parent)
+  endings[parent.number] = if promise.pledge.terms.condition is some(:kept(_)) {
+    :kept
+  } else {
+    :broken
+  }
+
+  endings
 }

@@ -2,6 +2,7 @@
 // and then plays the next four days in every way that there is.
 import random { Rng }
 import ./advice { cautions }
+import ./briefing { clashes_ahead }
 import ./calendar { Day, date }
 import ./clerk { Clash }
 import ./hall { all_levers }
@@ -19,8 +20,9 @@ fn Trial.can_be(self, is_so: fn(Promise) -> Bool) -> Bool {
   @futures.any(reign => is_so(reign.ledger.promises.last() else panic("nothing was sealed")))
 }
 
+// Returns each clash that the clerk's desk could come to post.
 fn Trial.clashes(self) -> List<Clash> {
-  @futures.filter(reign => reign.phase == :morning).flat_map(reign => reign.clashes_today())
+  @futures.filter(reign => reign.phase == :morning).flat_map(clashes_ahead)
 }
 
 fn pick<T: Copy + Owned>(edit rng: Rng, items: [T]) -> T { items[rng.below(items.size)] }
