@@ -25,6 +25,15 @@ claim before game.commit_day(seen, heard) {
   }
 }
 
+// Nor does a day break a promise, for want of coal or anything else, unless that question named it.
+claim before game.commit_day(seen, _) {
+  every promise in seen.ledger.promises {
+    if briefing.is_about_to_break(promise, seen) {
+      any dialog.confirm(detail: asked) returned true { asked.contains(briefing.breach(promise)) }
+    }
+  }
+}
+
 // Nothing else plays a day, apart from the clerk's rehearsal on a copy.
 claim never uses Reign.play_day except [game.commit_day, briefing.rehearsed]
 

@@ -1,6 +1,7 @@
 // What the clerk tells the steward before a day is played.
 import ./bargain { refusal_cost }
 import ./calendar { Day, date, horizon }
+import ./charter { is_broken_by }
 import ./clerk { Clash, clashes_on, is_real, misses_none }
 import ./hall { opposite }
 import ./promise { Played, Promise }
@@ -19,6 +20,11 @@ pub data Item { promise: Promise, prospect: Prospect }
 
 // Returns the reign as this evening would find it, with the levers where they are.
 fn rehearsed(reign: Reign) -> Reign {
+  claim result.ledger.promises.size == reign.ledger.promises.size
+  claim every i, promise in reign.ledger.promises {
+    if is_about_to_break(promise, reign) { result.ledger.promises[i].status is :ended(:broken, _) }
+  }
+
   var trial = copy reign
   trial.play_day(reign.clashes_today()) catch _ { return reign }
   trial
@@ -26,6 +32,10 @@ fn rehearsed(reign: Reign) -> Reign {
 
 // Returns the promises that today's levers bear on.
 pub fn agenda(reign: Reign) -> List<Item> {
+  claim every promise in reign.ledger.promises {
+    if is_about_to_break(promise, reign) { result.has(Item { promise, prospect: :broken }) }
+  }
+
   evening = rehearsed(reign).ledger.promises
   reign.ledger.promises.filter_map(promise => {
     Item { promise, prospect: try prospect_of(promise, evening[promise.number - 1], reign.today()) }
@@ -83,19 +93,33 @@ pub fn clashes_ahead(reign: Reign) -> List<Clash> {
   found
 }
 
+pub spec fn is_about_to_break(promise: Promise, reign: Reign) -> Bool {
+  as_set = Played { day: reign.day, clouds: reign.clouds, levers: reign.levers }
+  reign.phase == :morning and is_broken_by(promise, as_set)
+}
+
+pub fn breach(promise: Promise) -> Text {
+  "You’ll break No. {promise.number}: “{promise.pledge.words}”"
+}
+
 // Returns all that's worth stopping the steward for, with a warning of each clash first.
 pub fn concerns(reign: Reign, clashes: [Clash]) -> List<Text> {
   claim every clash in clashes { result.has(warning(clash, reign.day)) }
+  claim every promise in reign.ledger.promises {
+    if is_about_to_break(promise, reign) { result.has(breach(promise)) }
+  }
 
   clashes.map(clash => warning(clash, reign.day)) + losses(reign)
 }
 
 fn losses(reign: Reign) -> List<Text> {
+  claim every item in agenda(reign) {
+    if item.prospect == :broken { result.has(breach(item.promise)) }
+  }
+
   var notes = List<Text>()
   for Item { promise, prospect } in agenda(reign) {
-    if prospect == :broken {
-      notes.push("You’ll break No. {promise.number}: “{promise.pledge.words}”")
-    }
+    if prospect == :broken { notes.push(breach(promise)) }
   }
 
   for petition in reign.audience {

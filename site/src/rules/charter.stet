@@ -54,6 +54,12 @@ pub spec fn is_owed(terms: Terms, day: Int) -> Bool {
   }
 }
 
+pub spec fn is_broken_by(promise: Promise, played: Played) -> Bool {
+  promise.status == :active
+    and is_owed(promise.pledge.terms, played.day)
+    and not was_done(promise.pledge, played)
+}
+
 // How a day leaves a promise that was active that morning.
 spec fn verdict(pledge: Pledge, played: Played) -> Status {
   (kept, broken) = (Status.ended(:kept, played.day), Status.ended(:broken, played.day))

@@ -5,8 +5,8 @@ import ./hall { Bay, ByBay, Levers, all_levers }
 import ./loyalty { Loyalties, most_loyalty }
 import ./promise { Ending, Played, Promise }
 import ./reign { Reign, fuel_for, is_tithe_day }
-import ./weather { Cloud, Weather, clouds_after_night, weather_of, wind_on }
 import ./terms { Terms }
+import ./weather { Cloud, Weather, clouds_after_night, weather_of, wind_on }
 
 const best_tithe = Loyalties { levels: [most_loyalty; 6] }.tithe()
 

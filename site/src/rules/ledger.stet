@@ -3,7 +3,7 @@
 import json { Json }
 import ./calendar { Day, last_day }
 import ./charter {
-  after_day, are_abandoned, are_settled, can_yet_come_true, is_entered, is_owed, is_released,
+  after_day, are_abandoned, are_settled, can_yet_come_true, is_broken_by, is_entered, is_released,
   was_done,
 }
 import ./promise { Played, Pledge, Promise, Status }
@@ -144,7 +144,7 @@ pub fn Ledger.settle(edit self, played: Played) {
 spec fn is_fair(before: Promise, now: Promise, played: Played) -> Bool {
   if before.status is :ended(_, _) { return true }
   is_done = was_done(before.pledge, played)
-  was_missed = before.status == :active and is_owed(before.pledge.terms, played.day) and not is_done
+  was_missed = is_broken_by(before, played)
   match now.status {
     :ended(:kept, _) => before.status == :active and is_done
     :ended(:broken, _) => was_missed
