@@ -130,11 +130,24 @@ fn Reign.place_in_line(self, petition: Petition) -> Int {
   @audience.find(petition) else fail Refusal.out_of_turn
 }
 
+// Whether this petitioner, and nobody else, has left the line.
+spec fn is_answered(petition: Petition, before: [Petition], now: [Petition]) -> Bool {
+  any i, waiting in before { waiting == petition and now == before[..i] + before[i + 1..] }
+}
+
 pub fn Reign.seal(edit self, petition: Petition, terms: Terms) {
   // What goes in the ledger is the draft that the steward read, word for word.
   claim if succeeds {
     (old self).draft(petition, terms) is some(drafted)
       and is_entered(old @ledger.promises, @ledger.promises, drafted, @day)
+  }
+
+  claim if succeeds { is_answered(petition, old @audience, @audience) }
+
+  // Whoever is waiting can be promised just what they ask, if that's in reach and has no condition.
+  spec is_waiting = old @phase == :morning and (old @audience).has(petition)
+  claim if is_waiting and terms == petition.ask and terms.condition is none {
+    succeeds == (@day <= terms.deadline <= horizon(@day))
   }
 
   place = @place_in_line(petition)
@@ -146,6 +159,9 @@ pub fn Reign.seal(edit self, petition: Petition, terms: Terms) {
 }
 
 pub fn Reign.refuse(edit self, petition: Petition) {
+  claim succeeds == (old @phase == :morning and (old @audience).has(petition))
+  claim if succeeds { is_answered(petition, old @audience, @audience) }
+
   _ = @audience.remove(@place_in_line(petition))
   @loyalties.shift(petition.person.village, -refusal_cost)
   @refusals += 1
