@@ -50,7 +50,8 @@ the game to it. The two share only their types, and the tables of who lives in w
 - Proved, of a whole reign: a promise is recorded as kept only if the diary of the days played shows
   it done as promised, and as broken only if it doesn't. One that waited for some weather lapses
   only if that didn't come in time.
-- Only tested: that the page draws those endings and dates, and puts them in the chronicle's copy.
+- Only tested: that the page draws those endings and dates, and puts them in the chronicle's copy,
+  and that what a petitioner says of a lapsed promise agrees with the rest of the chronicle.
   The Handbook's recipes are tested word for word, but only a reader can see that they say what the
   charter does.
 
@@ -65,18 +66,29 @@ played.**
   The compiler checks that nothing else plays a day, apart from her rehearsal on a copy.
 - Proved: her silence is safe. If she finds no clash, one setting of a bay's levers does every deed
   that's due there and that could be done by itself. That leaves out whether you have the coal.
-- Only tested: her warnings' words, that the desk and the dialog draw them, that she posts the
-  clashes of later days, and her cautions before you seal a promise.
+- Proved: no day is played that breaks a promise, for want of coal or anything else, until you've
+  said yes to a question that names it.
+- Only tested: her warnings' words, that the desk and the dialog draw them, and that she posts the
+  clashes of later days.
 
-It's also proved that a move that's refused changes nothing, that coal never runs below zero, that
-only a kept promise is priced at a net gain, and that a broken one costs more than a refusal.
+**Before you seal a promise,** the clerk says if its condition can't come true in time, if the
+season, the cloud or the coal rules it out, and when it could first clash with another. That's only
+tested, mostly against every way of playing four windless days in one bay. Her silence here isn't a
+guarantee. She supposes an ample tithe, and apart from clashes and the furnaces that are owed, she
+doesn't ask whether one promise spends the cloud or the coal that another needs.
+
+It's also proved that a move that's refused changes nothing, that a petitioner who's answered leaves
+the line, that coal never runs below zero, that only a kept promise is priced at a net gain, and
+that a broken one costs more than a refusal.
 Applying those prices to loyalty is only tested, by an audit of random reigns. The clouds, the
 petitions, saving and what's drawn are only tested too.
 
-The proofs are about the moves within one reign. That each button makes the right move, and that two
-tabs can't play one day twice, is only tested. A save is checked as it's read, for its numbering, its
-deadlines and its coal, but not against its diary. So one that's edited by hand can hold a false
-ending, or other words.
+It's proved that the page begins a new reign only after the last is over and you've said yes. That
+each button makes the right move, and that a yes is dropped if another tab has moved since the
+question, is only tested. A save is checked as it's read, for its numbering, its deadlines, its coal
+and its diary's dates, but its endings aren't checked against the diary. So one that's edited by
+hand can hold a false ending, or other words. One that fails the check gives way to a new reign, with
+a notice and no question.
 
 ## Where the brief was silent
 
@@ -84,10 +96,13 @@ ending, or other words.
   demands its settings only on the last day, since until then it can wait.
 - A condition must come true before the deadline, and binds from the next morning. That's what gives
   the clerk time to warn. A released promise sets off nothing.
-- When a reign is cut short, active promises are broken, and waiting ones are never triggered.
+- When a reign is cut short, active promises are broken, and waiting ones are never triggered, even
+  those that waited for one of those to be broken.
+- The clerk's cautions don't stop you from sealing a promise.
+- A promise that's half assembled isn't saved, and a browser that crashes can lose its last minute.
 - A petitioner who's still waiting when the day is played counts as refused.
 - Loyalty stays between 0 and 100. Everyone's first reign has the same wind and order of pleas, and
-  later ones are shuffled. A new reign replaces the last chronicle, which you can download first.
+  later ones are shuffled. A new reign replaces the last chronicle, so the page asks first.
 
 ## The code
 
