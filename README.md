@@ -90,6 +90,26 @@ and its diary's dates, but its endings aren't checked against the diary. So one 
 hand can hold a false ending, or other words. One that fails the check gives way to a new reign, with
 a notice and no question.
 
+## Planning
+
+You can pencil in any bay's vent and furnace for any later day in the almanac, morning or evening.
+Today's settings there are the real levers. Anything that isn't pencilled is shut and cold, and one
+button rubs out all the later days. The plan is saved with the reign, and an older save has none.
+
+Each morning, the levers start as pencilled. If the coal is short, furnaces are lit from West to
+East while it lasts, and the clerk's desk names each one that was left cold.
+
+The forecast runs to the almanac's last day, or to the day when you'd be deposed. It supposes that
+you play the plan, promise and release nothing more, and refuse every petitioner. It gives each
+day's clouds, weather, coal and clashes, and what would become of each open promise. The form gives
+the same for a promise that's being drafted.
+
+**The forecast comes true,** if you answer nobody and play the days as planned.
+
+**Pencilling a later day costs nothing, and commits you to nothing.**
+
+**A pencilled day gets the same warnings as one that you set by hand.**
+
 ## Where the brief was silent
 
 - A deed is owed *on* a day, *by* a day, or *every day through* one. A promise that's due by a day
@@ -101,6 +121,9 @@ a notice and no question.
 - The clerk's cautions don't stop you from sealing a promise.
 - A promise that's half assembled isn't saved, and a browser that crashes can lose its last minute.
 - A petitioner who's still waiting when the day is played counts as refused.
+- The desk names a furnace that was left cold for as long as it's cold that morning. It isn't lit for
+  you if you free a sack, and one that you put out yourself isn't named.
+- Rubbing out the plan asks no question, and can't be undone.
 - Loyalty stays between 0 and 100. Everyone's first reign has the same wind and order of pleas, and
   later ones are shuffled. A new reign replaces the last chronicle, so the page asks first.
 
