@@ -9,6 +9,7 @@ import ./hall { Bay, ByBay, Levers, Village, by_bay }
 import ./ledger { Ledger, is_faithful }
 import ./loyalty { Loyalties }
 import ./petitions { Petition, petitions_on }
+import ./plan { Plan, as_coal_allows }
 import ./promise { Played, Pledge, Promise, Worth }
 import ./terms { Terms }
 import ./weather { Cloud, clouds_after_night, wind_on }
@@ -33,6 +34,7 @@ pub type Reign {
   pub readonly coal: Int,
   pub readonly loyalties: Loyalties = Loyalties {},
   pub readonly refusals: Int = 0,
+  pub readonly plan: Plan = Plan {},
   pub readonly diary: List<Entry> = [],
 }
   claim if @phase == :morning {
@@ -106,6 +108,27 @@ pub fn Reign.set_levers(edit self, bay: Bay, setting: Levers) {
   levers = by_bay(other => if other == bay { setting } else { @levers.at(other) })
   if fuel_for(levers) > @coal { fail Refusal.no_coal }
   @levers = levers
+}
+
+// Only a later day can be pencilled, since today's settings are the real levers.
+pub fn Reign.pencil(edit self, day: Day, bay: Bay, setting: Levers) {
+  if @phase is :over(_) or day <= @day { fail Refusal.out_of_turn }
+  if day > horizon(@day) { fail Refusal.too_far_off }
+  @plan.for_day(day).at(bay) = setting
+}
+
+pub fn Reign.rub_out_plan(edit self) {
+  if @phase is :over(_) { fail Refusal.out_of_turn }
+  @plan.rub_out_after(@day)
+}
+
+// Whether this furnace was pencilled in for this morning, lacked the coal, and is still cold.
+pub fn Reign.is_left_cold(self, bay: Bay) -> Bool {
+  pencilled = @plan.for_day(@day)
+  @phase == :morning
+    and pencilled.at(bay).is_lit
+    and not as_coal_allows(pencilled, @coal).at(bay).is_lit
+    and not @levers.at(bay).is_lit
 }
 
 // Returns the pledge that these terms would make. The page shows it before it's sealed.
@@ -245,7 +268,7 @@ pub fn Reign.fate_tonight(self) -> Fate? {
   if @day == last_day { :served } else { none }
 }
 
-// Overnight the clouds gather and drift, the furnaces burn out and the vents swing shut.
+// Overnight the clouds gather and drift, and the levers are set as they were pencilled.
 pub fn Reign.pass_night(edit self) {
   spec is_the_end = old @day == 24 or (old @loyalties).levels.has(0)
   claim succeeds == (old @phase == :evening)
@@ -266,8 +289,8 @@ pub fn Reign.pass_night(edit self) {
   if @fate_tonight() is some(fate) { return @finish(fate) }
 
   @clouds = @clouds_tomorrow()
-  @levers = by_bay(_ => Levers {})
   @day += 1
+  @levers = as_coal_allows(@plan.for_day(@day), @coal)
   @audience = petitions_on(@seed, @day, @ledger)
   @phase = :morning
 }
