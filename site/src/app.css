@@ -19,4 +19,5 @@
 
 @media (max-width: 30rem) and (min-height: 42rem) {
   .picture { position: sticky; top: 0; z-index: 5; box-shadow: 0 4px 12px #000a; }
+  .court { --pinned-height: calc((100vw - 1.2rem) / 2); }
 }

@@ -4,6 +4,7 @@ import widgets/dialog
 import widgets/toasts
 import ./rules/bargain { reckoning }
 import ./rules/briefing { concerns }
+import ./rules/calendar { Day }
 import ./rules/clerk { Clash }
 import ./rules/hall { Bay, Levers }
 import ./rules/petitions { Petition }
@@ -27,6 +28,10 @@ fn attempt<E>(move: pure fn(edit Reign) fails E) {
 }
 
 pub fn set_levers(bay: Bay, levers: Levers) { attempt(it => it.set_levers(bay, levers)) }
+
+pub fn pencil(day: Day, bay: Bay, levers: Levers) { attempt(it => it.pencil(day, bay, levers)) }
+
+pub fn rub_out_plan() { attempt(it => it.rub_out_plan()) }
 
 pub fn refuse(petition: Petition) { attempt(it => it.refuse(petition)) }
 

@@ -77,3 +77,30 @@ pub fn play_day(tab: BrowserTab) {
   tab.click("Play the day")
   if tab.is_visible("Play it anyway") { tab.click("Play it anyway") }
 }
+
+// Presses each of these levers in the almanac.
+pub fn pencil(tab: BrowserTab, day: Str, levers: [Str]) {
+  for lever in levers { tab.click("{lever}, {day}") }
+}
+
+// Returns the levers that the almanac has open or lit on this day.
+pub fn pencilled(tab: BrowserTab, day: Str) -> List<Text> {
+  ["West", "Middle", "East"]
+    .flat_map(bay => ["{bay} vent", "{bay} furnace"])
+    .filter(lever => tab.attribute("{lever}, {day}", "aria-pressed") == "true")
+}
+
+// From the first morning, this wants one sack too many on the 3rd of Spring.
+pub fn pencil_too_many_fires(tab: BrowserTab) {
+  pencil(tab, "1st of Spring", ["Middle furnace", "East furnace"])
+  pencil(tab, "2nd of Spring", ["West furnace", "Middle furnace", "East furnace"])
+  pencil(tab, "3rd of Spring", ["Middle furnace", "East furnace", "East vent"])
+  pencil(tab, "1st of Summer", ["West furnace"])
+}
+
+pub fn play_on(tab: BrowserTab, days: Int) {
+  for _ in 0..days {
+    play_day(tab)
+    tab.click("Next morning")
+  }
+}

@@ -2,6 +2,7 @@
 import icons { Icon }
 import ../game
 import ../rules/briefing { Item, agenda, clashes_ahead, warning }
+import ../rules/hall { Bay }
 import ../rules/promise { Promise }
 import ../rules/reign { fuel_for }
 import ./quotes { Testimony }
@@ -17,6 +18,12 @@ pub view Desk() {
       <p class="clash" class.today={clash.day == game.reign.day} role="alert">
         <Icon name={icons.triangle_alert}/>
         {warning(clash, game.reign.day)}
+      </p>
+    }
+    for bay in Bay.all if game.reign.is_left_cold(bay) {
+      <p class="left-cold" role="alert">
+        <Icon name={icons.flame}/>
+        "The {bay.title} furnace was left cold this morning, for want of coal."
       </p>
     }
     if @items.is_empty() {

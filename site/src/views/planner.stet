@@ -1,4 +1,4 @@
-// The almanac as a strip of days, with a row for each bay.
+// The almanac, with a square for each day and bay. The days run across, or down on a narrow screen.
 import icons { Icon }
 import ../game
 import ../rules/almanac { Leaf, days_ahead }
@@ -6,6 +6,7 @@ import ../rules/calendar { date, day_of_season, ordinal, season_of }
 import ../rules/hall { Bay }
 import ../rules/promise { Promise }
 import ../scene/villages { livery }
+import ./pencils { Pencils }
 import ./symbols { deed_icon }
 
 pub view Planner() {
@@ -13,13 +14,31 @@ pub view Planner() {
 
   if @leaves.is_empty() { return }
 
-  <section class="planner" aria-label="Almanac" tabindex="0">
-    <div class="leaf legend" aria-hidden="true">
-      <b>"Almanac"</b>
-      for bay in Bay.all { <span>{bay.title}</span> }
-      <span>"Night wind"</span>
+  <section class="planner" aria-label="Almanac">
+    <header>
+      <p class="premise">
+        <b>"Pencil in a plan "</b>
+        "for the vents "
+        <Icon name={icons.door_closed}/>
+        " and furnaces "
+        <Icon name={icons.flame}/>"."
+      </p>
+      <button
+        class="small"
+        disabled={game.reign.plan.is_blank_after(game.reign.day)}
+        on.click={game.rub_out_plan()}
+      >
+        <Icon name={icons.eraser}/>"Rub out the plan"
+      </button>
+    </header>
+    <div class="leaves">
+      <div class="leaf legend" aria-hidden="true">
+        <b>"Almanac"</b>
+        for bay in Bay.all { <span>{bay.title}</span> }
+        <span class="nightly">"Night wind"</span>
+      </div>
+      for leaf in @leaves { <DayColumn leaf={leaf}/> }
     </div>
-    for leaf in @leaves { <DayColumn leaf={leaf}/> }
   </section>
 }
 
@@ -45,10 +64,13 @@ view DayColumn(leaf: Leaf) {
     for bay in Bay.all {
       slot = leaf.slots.at(bay)
       <div class="slot in-{bay.name}" class.clashing={slot.has_clash}>
-        for promise in slot.owed { <Mark promise={promise}/> }
+        <Pencils day={leaf.day} bay={bay}/>
+        <div class="marks">
+          for promise in slot.owed { <Mark promise={promise}/> }
+        </div>
       </div>
     }
-    <div class="slot">
+    <div class="nightly night-wind">
       if leaf.wind != :still {
         note = "That night, the clouds move one bay {leaf.wind.name}"
         <span class="wind" role="img" tabindex="0" aria-label={note} data-tip={note}>

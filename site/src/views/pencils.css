@@ -1,0 +1,21 @@
+.pencils { display: grid; grid-template-columns: repeat(2, minmax(0, 3rem)); gap: 2px; justify-content: center; }
+
+button {
+  min-width: 0;
+  min-height: 1.7rem;
+  padding: 0;
+  border: 1px dashed #5b5080;
+  background: none;
+  box-shadow: none;
+  color: #8f85b0;
+}
+
+.real button { border: 1px solid #6d6196; color: var(--parchment); }
+button:enabled:hover { border-color: var(--gold); }
+button:focus-visible { outline: 2px solid var(--gold); outline-offset: 1px; }
+.airing[aria-pressed="true"] { background: #b5e0e6; color: var(--night); }
+.firing[aria-pressed="true"] { background: #ffab5e; color: var(--night); }
+
+@media (pointer: coarse) {
+  button { min-height: 2.4rem; }
+}

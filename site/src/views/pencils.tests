@@ -1,0 +1,99 @@
+import test_tabs { css, open_blank_tab, open_tab }
+import ../playing {
+  eventful_words, loyalties, pencil, pencil_too_many_fires, pencilled, play_day, play_on,
+}
+import ../rules/plan { planless_save }
+
+with test_tabs
+
+const pressed = css(`.pencils [aria-pressed="true"]`)
+
+test "today's squares are the real levers, and a later day's aren't until it comes" {
+  tab = open_tab("/")
+  pencil(tab, "1st of Spring", ["West furnace"])
+  tab.click("East vent")
+  pencil(tab, "2nd of Spring", ["West vent", "West furnace", "West furnace"])
+  tab.reload()
+  expect pencilled(tab, "1st of Spring") == ["West furnace", "East vent"]
+  expect pencilled(tab, "2nd of Spring") == ["West vent"] and tab.count(pressed) == 3
+  expect tab.texts(css(".bay-west button")) == ["Vent shut", "Furnace lit"]
+
+  play_on(tab, 1)
+  expect tab.texts(css(".bay-west button")) == ["Vent open", "Furnace cold"]
+  tab.click("West vent")
+  tab.reload()
+  expect tab.count(pressed) == 0
+}
+
+test "the desk names the furnace that the coal didn't reach, until it's lit" {
+  tab = open_tab("/")
+  pencil_too_many_fires(tab)
+  play_on(tab, 2)
+  tab.reload()
+  expect tab.texts(css(".levers button"))[2..]
+    == ["Vent shut", "Furnace lit", "Vent open", "No coal"]
+  expect tab.texts(css(".left-cold"))
+    == ["The East furnace was left cold this morning, for want of coal."]
+  expect tab.is_disabled("East furnace, 3rd of Spring")
+  expect tab.is_enabled("East furnace, 4th of Spring")
+
+  pencil(tab, "3rd of Spring", ["Middle furnace", "East furnace"])
+  expect pencilled(tab, "3rd of Spring") == ["East vent", "East furnace"]
+  expect tab.count(css(".left-cold")) == 0
+}
+
+test "rubbing out spares today's levers, and tomorrow can be pencilled in the evening" {
+  tab = open_tab("/")
+  pencil_too_many_fires(tab)
+  tab.click("Rub out the plan")
+  expect pencilled(tab, "1st of Spring") == ["Middle furnace", "East furnace"]
+  expect tab.count(pressed) == 2 and tab.is_disabled("Rub out the plan")
+
+  play_day(tab)
+  pencil(tab, "2nd of Spring", ["West vent"])
+  expect tab.texts(css(".bay-west button"))[0] == "Vent shut"
+  tab.click("Next morning")
+  expect tab.texts(css(".bay-west button"))[0] == "Vent open" and tab.count(pressed) == 1
+}
+
+test "a new reign has nothing pencilled" {
+  tab = open_tab("/")
+  pencil_too_many_fires(tab)
+  for button in ["Abdicate", "Give them up", "Begin a new reign", "Begin anew"] {
+    tab.click(button)
+  }
+
+  expect tab.count(css(".pencils button")) == 72 and tab.count(pressed) == 0
+}
+
+test "a save from before there were plans opens as it was left" {
+  tab = open_tab("/")
+  tab.store(:local, "reign", planless_save)
+  tab.reload()
+  expect tab.texts(css(".ledger q")) == eventful_words[4..] + eventful_words[..4]
+  expect loyalties(tab) == "29 22 38 29 32 34" and tab.is_visible("5 sacks")
+  expect pencilled(tab, "4th of Spring") == ["West vent", "East furnace"]
+  expect tab.count(pressed) == 2 and tab.count(css(".left-cold")) == 0
+}
+
+test "two tabs pencil in one plan" {
+  (tab, other) = (open_tab("/"), open_tab("/"))
+  pencil(tab, "2nd of Spring", ["West vent"])
+  pencil(other, "2nd of Spring", ["West furnace"])
+  pencil(tab, "2nd of Spring", ["East vent"])
+  expect pencilled(other, "2nd of Spring") == ["West vent", "West furnace", "East vent"]
+}
+
+test "on a phone, every lever is big enough to tap, with no scrolling sideways" {
+  set_time_limit(120s)
+  tab = open_blank_tab()
+  tab.add_touch_screen()
+  tab.resize(360, 740)
+  tab.visit("/")
+  expect tab.bounding_boxes(css(".pencils button")).count(box => {
+    box.width >= 38.0 and box.height >= 38.0 and box.x + box.width <= 360.0
+  }) == 72
+
+  tab.tap("East furnace, 6th of Summer")
+  expect pencilled(tab, "6th of Summer") == ["East furnace"]
+}
