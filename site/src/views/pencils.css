@@ -13,8 +13,8 @@ button {
 .real button { border: 1px solid #6d6196; color: var(--parchment); }
 button:enabled:hover { border-color: var(--gold); }
 button:focus-visible { outline: 2px solid var(--gold); outline-offset: 1px; }
-.airing[aria-pressed="true"] { background: #b5e0e6; color: var(--night); }
-.firing[aria-pressed="true"] { background: #ffab5e; color: var(--night); }
+.for-vent[aria-pressed="true"] { background: #b5e0e6; color: var(--night); }
+.for-furnace[aria-pressed="true"] { background: #ffab5e; color: var(--night); }
 
 @media (pointer: coarse) {
   button { min-height: 2.4rem; }

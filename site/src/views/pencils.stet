@@ -1,9 +1,66 @@
 // The vent and the furnace in one square of the almanac. Today's are the real levers.
 import icons { Icon }
+import widgets/list_keys { Axis, Move }
 import ../game
-import ../rules/calendar { Day, date }
+import ../rules/calendar { Day, date, horizon }
 import ../rules/hall { Bay, Levers }
 import ../rules/reign { fuel_for }
+
+type Lever = vent | furnace
+data Spot { day: Day, bay: Bay, lever: Lever }
+
+// At this width, planner.css has the days run down the page.
+const narrow = "(max-width: 50rem)"
+
+var last_focused: Spot? = none
+
+live spots = enabled_spots()
+
+// The almanac has up to 72 buttons, so Tab stops at just one, and the arrows reach the rest.
+live tab_stop: Spot? = if @last_focused is some(spot) and @spots.has(spot) {
+  spot
+} else {
+  @spots.first()
+}
+
+fn enabled_spots() -> List<Spot> {
+  var all = List<Spot>()
+  for day in game.reign.ledger.days_played + 1..=horizon(game.reign.day) {
+    for bay in Bay.all { all.append(Lever.all.map(lever => Spot { day, bay, lever })) }
+  }
+
+  all.filter(spot => not is_out_of_coal(spot))
+}
+
+fn is_out_of_coal(spot: Spot) -> Bool {
+  spot.lever == :furnace
+    and spot.day == game.reign.day
+    and not game.reign.levers.at(spot.bay).is_lit
+    and fuel_for(game.reign.levers) >= game.reign.coal
+}
+
+// Returns where a key goes from this button, or none if it isn't a key that moves.
+fn destination(from: Spot, key: Str) -> Spot? {
+  (through_days, within_day) = if Window.matches_media(narrow) {
+    (Axis.column, Axis.row)
+  } else {
+    (Axis.row, Axis.column)
+  }
+
+  if list_keys.move_for(key, through_days) is some(move) {
+    return step(
+      from,
+      move,
+      @spots.filter(spot => spot.bay == from.bay and spot.lever == from.lever),
+    )
+  }
+
+  step(from, try list_keys.move_for(key, within_day), @spots.filter(spot => spot.day == from.day))
+}
+
+fn step(from: Spot, move: Move, line: [Spot]) -> Spot? {
+  line[try list_keys.item_after(move, line.find(from), line.size, :stop, _ => true)]
+}
 
 pub view Pencils(day: Day, bay: Bay) {
   live is_today = day == game.reign.day
@@ -13,30 +70,47 @@ pub view Pencils(day: Day, bay: Bay) {
     game.reign.plan.for_day(day).at(bay)
   }
 
-  live is_out_of_coal =
-    @is_today and not @levers.is_lit and fuel_for(game.reign.levers) >= game.reign.coal
-
   fn set(setting: Levers) {
     if @is_today { game.set_levers(bay, setting) } else { game.pencil(day, bay, setting) }
   }
 
   <div class="pencils" class.real={@is_today}>
-    <button
-      class="airing"
-      aria-label="{bay.title} vent, {date(day)}"
-      aria-pressed={@levers.is_open}
-      on.click={set(Levers { ..@levers, is_open: not @levers.is_open })}
+    <Toggle
+      spot={Spot { day, bay, lever: :vent }}
+      is_on={@levers.is_open}
+      on.toggle={set(Levers { ..@levers, is_open: not @levers.is_open })}
     >
       <Icon name={if @levers.is_open { icons.door_open } else { icons.door_closed }}/>
-    </button>
-    <button
-      class="firing"
-      aria-label="{bay.title} furnace, {date(day)}"
-      aria-pressed={@levers.is_lit}
-      disabled={@is_out_of_coal}
-      on.click={set(Levers { ..@levers, is_lit: not @levers.is_lit })}
+    </Toggle>
+    <Toggle
+      spot={Spot { day, bay, lever: :furnace }}
+      is_on={@levers.is_lit}
+      on.toggle={set(Levers { ..@levers, is_lit: not @levers.is_lit })}
     >
       <Icon name={icons.flame}/>
-    </button>
+    </Toggle>
   </div>
+}
+
+view Toggle(spot: Spot, is_on: Bool, children: view(), on.toggle) {
+  live is_disabled = is_out_of_coal(spot)
+
+  <button
+    id="pencil-{spot.day}-{spot.bay.name}-{spot.lever.name}"
+    class="for-{spot.lever.name}"
+    aria-label="{spot.bay.title} {spot.lever.name}, {date(spot.day)}"
+    aria-pressed={is_on}
+    disabled={@is_disabled}
+    tabindex={if @tab_stop == spot { 0 } else { -1 }}
+    on.click={on.toggle()}
+    on.focus={@last_focused = spot}
+    on.keydown={
+      if event.alt or event.ctrl or event.meta { return }
+      next = destination(spot, event.key) else return
+      event.prevent_default()
+      Window.focus("pencil-{next.day}-{next.bay.name}-{next.lever.name}")
+    }
+  >
+    children()
+  </button>
 }

@@ -97,3 +97,29 @@ test "on a phone, every lever is big enough to tap, with no scrolling sideways" 
   tab.tap("East furnace, 6th of Summer")
   expect pencilled(tab, "6th of Summer") == ["East furnace"]
 }
+
+test "the arrows follow the almanac's layout, and Space or Enter sets a lever" {
+  tab = open_tab("/")
+  (width, later, across) = each((1400, "right", "down"), (390, "down", "right"))
+  tab.resize(width, 800)
+  tab.focus("West vent, 1st of Spring")
+  for key in [later, "space", across, across, across, "enter", "end", later, "space"] {
+    tab.press(key)
+  }
+
+  expect pencilled(tab, "2nd of Spring") == ["West vent", "Middle furnace"]
+  expect pencilled(tab, "6th of Summer") == ["Middle furnace"] and tab.count(pressed) == 3
+  expect tab.is_focused("Middle furnace, 6th of Summer")
+}
+
+test "Tab stops at one lever, even once that day has gone, and the arrows skip a furnace with no coal" {
+  tab = open_tab("/")
+  stop = css(`.pencils [tabindex="0"]`)
+  pencil_too_many_fires(tab)
+  tab.focus("East vent, 2nd of Spring")
+  expect tab.name_of(stop) == "East vent, 2nd of Spring"
+  play_on(tab, 2)
+  expect tab.name_of(stop) == "West vent, 3rd of Spring"
+  tab.press_in(stop, "down")
+  expect tab.is_focused("Middle vent, 3rd of Spring")
+}

@@ -55,3 +55,7 @@ button:enabled:hover { border-color: var(--gold); }
   .legend > .nightly { display: none; }
   .opens-season { border-color: #6d6196; }
 }
+
+@media (pointer: coarse) {
+  .keys { display: none; }
+}

@@ -21,7 +21,8 @@ pub view Planner() {
         "for the vents "
         <Icon name={icons.door_closed}/>
         " and furnaces "
-        <Icon name={icons.flame}/>"."
+        <Icon name={icons.flame}/>". "
+        <span class="keys">"Arrow keys move between them. "</span>
       </p>
       <button
         class="small"
