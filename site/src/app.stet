@@ -21,7 +21,7 @@ claim before game.commit_day(_, heard) { heard.is_empty() or dialog.confirm retu
 // The question that they said yes to had her warning of every clash.
 claim before game.commit_day(seen, heard) {
   heard.is_empty() or any dialog.confirm(detail: asked) returned true {
-    every clash in heard { asked.contains(briefing.warning(clash, seen.day)) }
+    every clash in heard { asked.contains(briefing.warning(clash, seen.day, seen.ledger)) }
   }
 }
 

@@ -9,6 +9,7 @@ import ./promise { Promise }
 import ./reign { Reign }
 import ./terms { Terms, is_in_season }
 import ./weather { wind_on }
+import ./wording { cited }
 
 // Returns why these terms can't be sealed, if they can't.
 pub fn objection(reign: Reign, petition: Petition, terms: Terms) -> Text? {
@@ -69,7 +70,7 @@ fn way_out(clash: Clash, trial: Reign, foresight: Foresight) -> Text {
 
 fn clash_caution(clash: Clash, trial: Reign, foresight: Foresight) -> Text {
   lever = "{clash.bay.title} {clash.setting.lever}"
-  "On the {date(clash.day)}, No. {clash.first} needs the {lever} {clash.setting.name}, "
+  "On the {date(clash.day)}, {cited(clash.first, trial.ledger)} needs the {lever} {clash.setting.name}, "
     + "and this needs it {opposite(clash.setting).name}.{way_out(clash, trial, foresight)}"
 }
 

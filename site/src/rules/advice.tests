@@ -7,8 +7,9 @@ test "the clerk suggests no way out when the other promise takes up every day" {
   var reign = Reign(1)
   (hob, wren) = (copy reign.audience[0], copy reign.audience[1])
   reign.seal(hob, hob.ask)
-  expect cautions(reign, wren, Terms { ..wren.ask, timing: :daily })
-    == ["On the 3rd of Spring, No. 1 needs the Middle vent open, and this needs it shut."]
+  expect cautions(reign, wren, Terms { ..wren.ask, timing: :daily }) == [
+    "On the 3rd of Spring, No. 1 (Hob Saltcellar) needs the Middle vent open, and this needs it shut.",
+  ]
 }
 
 test "the clerk knows which bay a wind will leave without cloud" {
@@ -97,8 +98,9 @@ test "the clerk doesn't suggest doing sooner what can't be done sooner" {
   var reign = Reign(1)
   (hob, wren) = (copy reign.audience[0], copy reign.audience[1])
   reign.seal(hob, Terms { ..hob.ask, deadline: 2 })
-  expect cautions(reign, wren, Terms { ..wren.ask, deadline: 2 })
-    == ["On the 2nd of Spring, No. 1 needs the Middle vent open, and this needs it shut."]
+  expect cautions(reign, wren, Terms { ..wren.ask, deadline: 2 }) == [
+    "On the 2nd of Spring, No. 1 (Hob Saltcellar) needs the Middle vent open, and this needs it shut.",
+  ]
 }
 
 test "a promise doesn't clash with the one whose ending sets it off" {

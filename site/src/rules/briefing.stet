@@ -4,8 +4,10 @@ import ./calendar { Day, date, horizon }
 import ./charter { is_broken_by }
 import ./clerk { Clash, clashes_on, is_real, misses_none }
 import ./hall { opposite }
+import ./ledger { Ledger }
 import ./promise { Played, Promise }
 import ./reign { Reign }
+import ./wording { cited }
 
 pub table Prospect | title: Str {
   kept             | "Will be kept"
@@ -55,11 +57,11 @@ fn prospect_of(now: Promise, evening: Promise, today: Played) -> Prospect? {
   }
 }
 
-pub fn warning(clash: Clash, today: Day) -> Text {
+pub fn warning(clash: Clash, today: Day, ledger: Ledger) -> Text {
   day = if clash.day == today { "Today" } else { "On the {date(clash.day)}" }
   lever = "{clash.bay.title} {clash.setting.lever}"
-  "{day}, No. {clash.first} needs the {lever} {clash.setting.name}, "
-    + "and No. {clash.second} needs it {opposite(clash.setting).name}."
+  "{day}, {cited(clash.first, ledger)} needs the {lever} {clash.setting.name}, "
+    + "and {cited(clash.second, ledger)} needs it {opposite(clash.setting).name}."
 }
 
 // Returns the first clash of each pair of active promises, from today on.
@@ -104,12 +106,12 @@ pub fn breach(promise: Promise) -> Text {
 
 // Returns all that's worth stopping the steward for, with a warning of each clash first.
 pub fn concerns(reign: Reign, clashes: [Clash]) -> List<Text> {
-  claim every clash in clashes { result.has(warning(clash, reign.day)) }
+  claim every clash in clashes { result.has(warning(clash, reign.day, reign.ledger)) }
   claim every promise in reign.ledger.promises {
     if is_about_to_break(promise, reign) { result.has(breach(promise)) }
   }
 
-  clashes.map(clash => warning(clash, reign.day)) + losses(reign)
+  clashes.map(clash => warning(clash, reign.day, reign.ledger)) + losses(reign)
 }
 
 fn losses(reign: Reign) -> List<Text> {

@@ -1,12 +1,16 @@
 import ./hall { Bay, Setting }
+import ./people { Person }
+import ./samples { pledge }
 
 fn warning_on_the_fifth(day: Day, bay: Bay, setting: Setting) -> Text {
-  warning(Clash { day, bay, setting, first: 2, second: 7, is_certain: true }, 5)
+  var ledger = Ledger()
+  for holder in Person.all { ledger.make(pledge(holder, :rain, :on_day, day)) }
+  warning(Clash { day, bay, setting, first: 2, second: 7, is_certain: true }, 5, ledger)
 }
 
 test warning_on_the_fifth {
-  5, :west, :open   => "Today, No. 2 needs the West vent open, and No. 7 needs it shut."
-  5, :middle, :shut => "Today, No. 2 needs the Middle vent shut, and No. 7 needs it open."
-  5, :east, :lit    => "Today, No. 2 needs the East furnace lit, and No. 7 needs it cold."
-  7, :west, :cold   => "On the 1st of Summer, No. 2 needs the West furnace cold, and No. 7 needs it lit."
+  5, :west, :open   => "Today, No. 2 (Fitch Riser) needs the West vent open, and No. 7 (Wren Trestle) needs it shut."
+  5, :middle, :shut => "Today, No. 2 (Fitch Riser) needs the Middle vent shut, and No. 7 (Wren Trestle) needs it open."
+  5, :east, :lit    => "Today, No. 2 (Fitch Riser) needs the East furnace lit, and No. 7 (Wren Trestle) needs it cold."
+  7, :west, :cold   => "On the 1st of Summer, No. 2 (Fitch Riser) needs the West furnace cold, and No. 7 (Wren Trestle) needs it lit."
 }

@@ -165,6 +165,8 @@ test "whatever is promised, she never rules out what could happen" (seed: Int) {
   expect not (trial.says("can’t come true") and trial.can_be(is_set_off))
   expect not (trial.says("can’t be done") and trial.can_be(is_kept))
   for clash in trial.clashes() {
-    if clash.second == promises.size { expect trial.says("No. {clash.first} needs") }
+    if clash.second == promises.size {
+      expect trial.says("No. {clash.first} (Hob Saltcellar) needs")
+    }
   }
 }

@@ -30,6 +30,12 @@ fn promise_phrase(number: Int, ledger: Ledger) -> Text {
   "my word to {promise.pledge.holder.full_name} (No. {number})"
 }
 
+// Refers to a promise by its number and its holder, as in "No. 1 (Hob Saltcellar)".
+pub fn cited(number: Int, ledger: Ledger) -> Text {
+  promise = ledger.find(number) else return "No. {number}"
+  "No. {number} ({promise.pledge.holder.full_name})"
+}
+
 table after_condition(timing: Timing) -> Str {
   :on_day => "on that day"
   :by_day => "afterward, by that day"
@@ -48,8 +54,8 @@ pub fn request(ask: Terms, ledger: Ledger) -> Text {
   wish = "{ask.deed.title} {ask.timing.phrase} the {date(ask.deadline)}"
   match ask.condition {
     none => wish
-    some(:kept(number)) => "{wish}, if you keep No. {number}"
-    some(:broken(number)) => "{wish}, if you break No. {number}"
+    some(:kept(number)) => "{wish}, if you keep {cited(number, ledger)}"
+    some(:broken(number)) => "{wish}, if you break {cited(number, ledger)}"
     some(condition) => "{wish}, if {condition_phrase(condition, ledger)}"
   }
 }

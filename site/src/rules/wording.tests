@@ -15,7 +15,8 @@ test "a condition comes first, and names whoever holds the other promise" {
   terms = Terms { deed: :warmth, timing: :on_day, deadline: 5, condition: :broken(1) }
   expect sentence(terms, :cushion, ledger)
     == "If I break my word to Hob Saltcellar (No. 1) before the 5th of Spring, I will make Cushion warm on that day."
-  expect request(terms, ledger) == "Warmth on the 5th of Spring, if you break No. 1"
+  expect request(terms, ledger)
+    == "Warmth on the 5th of Spring, if you break No. 1 (Hob Saltcellar)"
 
   watchful = Terms { ..terms, timing: :daily, condition: :weather(:frost, :banister) }
   expect sentence(watchful, :cushion, ledger)
@@ -102,7 +103,7 @@ test "keeping a promise is never worded as breaking it, nor as someone else's" {
     "I break my word to Lady Damask (No. 2)",
   ]
   expect request(Terms { ..rain_on_the_third, condition: :kept(2) }, two_promises())
-    == "Rain on the 3rd of Spring, if you keep No. 2"
+    == "Rain on the 3rd of Spring, if you keep No. 2 (Lady Damask)"
 }
 
 test "every deadline is given its own date" {

@@ -17,7 +17,7 @@ pub view Desk() {
     for clash in clashes_ahead(game.reign) key "{clash.first} {clash.second}" {
       <p class="clash" class.today={clash.day == game.reign.day} role="alert">
         <Icon name={icons.triangle_alert}/>
-        {warning(clash, game.reign.day)}
+        {warning(clash, game.reign.day, game.reign.ledger)}
       </p>
     }
     for bay in Bay.all if game.reign.is_left_cold(bay) {

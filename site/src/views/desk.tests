@@ -3,15 +3,16 @@ import ../playing { play_day, promise, resume, wedding_morning }
 
 with test_tabs
 
-const todays_clash = "Today, No. 1 needs the Middle vent open, and No. 2 needs it shut."
+const todays_clash = "Today, No. 1 (Hob Saltcellar) needs the Middle vent open, and No. 2 (Wren Trestle) needs it shut."
 
 test "the clerk posts a clash as soon as it's in the ledger" {
   tab = open_tab("/")
   promise(tab, "Rain", "By", "3rd of Spring")
   expect tab.count(css(".clash")) == 0
   promise(tab, "Dry weather", "Every day through", "3rd of Spring")
-  expect tab.texts(css(".clash"))
-    == ["On the 3rd of Spring, No. 1 needs the Middle vent open, and No. 2 needs it shut."]
+  expect tab.texts(css(".clash")) == [
+    "On the 3rd of Spring, No. 1 (Hob Saltcellar) needs the Middle vent open, and No. 2 (Wren Trestle) needs it shut.",
+  ]
   expect tab.texts(css(".desk .verdict")) == ["Not done yet", "Holds for today"]
 }
 
@@ -60,7 +61,8 @@ test "clashes in two bays are both on the desk, and both in the question" {
   tab.click("Next morning")
   promise(tab, "Rain", "Every day through", "1st of Summer")
 
-  western_clash = "Today, No. 3 needs the West vent shut, and No. 4 needs it open."
+  western_clash =
+    "Today, No. 3 (Gammer Latch) needs the West vent shut, and No. 4 (Bram Bristle) needs it open."
   expect tab.texts(css(".clash")) == [todays_clash, western_clash]
   tab.click("Play the day")
   expect tab.has_text(css("dialog"), todays_clash) and tab.has_text(css("dialog"), western_clash)

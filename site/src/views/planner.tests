@@ -22,7 +22,7 @@ test "a promise that's waiting is penciled in from tomorrow, and isn't yet a cla
   tab.type("Condition", "If rain falls on Banister")
   assemble(tab, "Dry weather", "Every day through", "3rd of Spring")
   expect tab.texts(css(".caution")) == [
-    "The clerk: On the 2nd of Spring, No. 1 needs the Middle vent open, and this needs it shut. It all hangs on a condition.",
+    "The clerk: On the 2nd of Spring, No. 1 (Hob Saltcellar) needs the Middle vent open, and this needs it shut. It all hangs on a condition.",
   ]
   tab.click("Seal the promise")
   expect tab.texts(css(".day-1 .mark")) == ["1"] and tab.texts(css(".mark.waiting")) == ["2", "2"]

@@ -46,7 +46,7 @@ test "the clerk points out trouble before a promise is sealed" {
   promise(tab, "Rain", "By", "3rd of Spring")
   assemble(tab, "Dry weather", "On", "3rd of Spring")
   expect tab.texts(css(".caution")) == [
-    "The clerk: On the 3rd of Spring, No. 1 needs the Middle vent open, and this needs it shut. You could do one of them sooner.",
+    "The clerk: On the 3rd of Spring, No. 1 (Hob Saltcellar) needs the Middle vent open, and this needs it shut. You could do one of them sooner.",
   ]
   tab.click("4th of Spring")
   expect tab.count(css(".caution")) == 0
