@@ -3,6 +3,7 @@ import widgets/toasts
 import widgets/tooltips
 import ./game
 import ./rules/briefing
+import ./rules/forecast { Forecast }
 import ./rules/reign { Reign }
 import ./scene/scene { Scene }
 import ./views/audience { Audience }
@@ -21,7 +22,9 @@ claim before game.commit_day(_, heard) { heard.is_empty() or dialog.confirm retu
 // The question that they said yes to had her warning of every clash.
 claim before game.commit_day(seen, heard) {
   heard.is_empty() or any dialog.confirm(detail: asked) returned true {
-    every clash in heard { asked.contains(briefing.warning(clash, seen.day, seen.ledger)) }
+    every clash in heard {
+      asked.contains(briefing.warning(clash, seen.day, seen.ledger))
+    }
   }
 }
 
@@ -34,8 +37,9 @@ claim before game.commit_day(seen, _) {
   }
 }
 
-// Nothing else plays a day, apart from the clerk's rehearsal on a copy.
+// Nothing else plays a day, apart from the clerk's rehearsal on a copy, which she never hands out.
 claim never uses Reign.play_day except [game.commit_day, briefing.rehearsed]
+claim never uses briefing.rehearsed except [briefing.agenda, briefing.concerns, Forecast.new]
 
 // A reign is replaced only once it's over, and the steward has agreed to lose its chronicle.
 claim before game.replace_reign(seen) { seen.phase is :over(_) and dialog.confirm returned true }

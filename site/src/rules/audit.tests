@@ -9,7 +9,7 @@ import ./reign { Entry, Reign }
 import ./remarks { remark_on }
 import ./terms { Condition, Deed, Omen, Terms, Timing }
 
-fn pick<T: Copy + Owned>(edit rng: Rng, items: [T]) -> T { items[rng.below(items.size)] }
+pub fn pick<T: Copy + Owned>(edit rng: Rng, items: [T]) -> T { items[rng.below(items.size)] }
 
 fn erratic_terms(ask: Terms, reign: Reign, edit rng: Rng) -> Terms {
   recent = reign.ledger.promises.size - rng.below(3)
@@ -25,7 +25,7 @@ fn erratic_terms(ask: Terms, reign: Reign, edit rng: Rng) -> Terms {
 
 // Returns the reign as it stood at each stage. Many of these moves are against the rules, and the
 // steward just shrugs when one is refused.
-fn erratic_stages(seed: Int) -> List<Reign> {
+pub fn erratic_stages(seed: Int) -> List<Reign> {
   var reign = Reign(seed), rng = random.new(seed)
   var stages: List<Reign> = [reign]
   while reign.phase == :morning {

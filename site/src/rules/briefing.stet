@@ -21,7 +21,7 @@ pub table Prospect | title: Str {
 pub data Item { promise: Promise, prospect: Prospect }
 
 // Returns the reign as this evening would find it, with the levers where they are.
-fn rehearsed(reign: Reign) -> Reign {
+pub fn rehearsed(reign: Reign) -> Reign {
   claim result.ledger.promises.size == reign.ledger.promises.size
   claim every i, promise in reign.ledger.promises {
     if is_about_to_break(promise, reign) { result.ledger.promises[i].status is :ended(:broken, _) }
