@@ -6,6 +6,7 @@ import ./rules/bargain { reckoning }
 import ./rules/briefing { concerns }
 import ./rules/calendar { Day }
 import ./rules/clerk { Clash }
+import ./rules/forecast { Forecast }
 import ./rules/hall { Bay, Levers }
 import ./rules/petitions { Petition }
 import ./rules/promise { Promise }
@@ -19,6 +20,7 @@ live saved = storage.slot("reign", first_reign())
 
 pub live reign = @saved.value
 pub live is_save_unreadable = @saved.is_unreadable
+pub live forecast = Forecast(@reign)
 
 // The page only offers moves that are allowed, so one that's refused was overtaken in another tab.
 fn attempt<E>(move: pure fn(edit Reign) fails E) {

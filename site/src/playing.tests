@@ -104,3 +104,15 @@ pub fn play_on(tab: BrowserTab, days: Int) {
     tab.click("Next morning")
   }
 }
+
+// Returns the forecast's clouds for a day, from West to East.
+pub fn clouds(tab: BrowserTab, day: Int) -> Text { tab.texts(css(".day-{day} .measure b")).join(" ") }
+
+pub fn weather(tab: BrowserTab, day: Int) -> List<Text> { tab.texts(css(".day-{day} .words")) }
+
+pub fn promised_both() -> BrowserTab {
+  tab = open_tab("/")
+  promise(tab, "Rain", "By", "3rd of Spring")
+  promise(tab, "Dry weather", "On", "3rd of Spring")
+  tab
+}

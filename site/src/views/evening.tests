@@ -10,7 +10,7 @@ test "brewing the rain a day early keeps both of the first promises" {
   promise(tab, "Dry weather", "On", "3rd of Spring")
   tab.click("Middle furnace")
   tab.click("Play the day")
-  expect tab.is_visible("5 sacks") and tab.is_disabled("Middle vent")
+  expect tab.texts(css(".coal b")) == ["5 sacks"] and tab.is_disabled("Middle vent")
 
   tab.click("Next morning")
   expect tab.is_visible("day 2 of 24") and tab.is_disabled("1st of Spring")
@@ -63,7 +63,7 @@ test "the tithe is a sack for every 50 loyalty in the hall" {
     and tab.texts(css(".date b")) == ["6th of Spring"]
   expect 150 <= total < 200
   expect tab.is_visible("The villages send their tithe: 3 sacks of coal.")
-    and tab.is_visible("9 sacks")
+    and tab.texts(css(".coal b")) == ["9 sacks"]
 }
 
 test "an empty cellar lights no furnace" {
@@ -76,5 +76,5 @@ test "an empty cellar lights no furnace" {
     tab.click("Next morning")
   }
 
-  expect tab.is_visible("0 sacks") and tab.is_disabled("West furnace")
+  expect tab.texts(css(".coal b")) == ["0 sacks"] and tab.is_disabled("West furnace")
 }

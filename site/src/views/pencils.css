@@ -16,6 +16,15 @@ button:focus-visible { outline: 2px solid var(--gold); outline-offset: 1px; }
 .for-vent[aria-pressed="true"] { background: #b5e0e6; color: var(--night); }
 .for-furnace[aria-pressed="true"] { background: #ffab5e; color: var(--night); }
 
+.for-furnace.unfueled {
+  border: 1px solid #ff9d8c;
+  background: var(--night);
+  color: #ff9d8c;
+  font-size: 0.72rem;
+  line-height: 0.95;
+  white-space: normal;
+}
+
 @media (pointer: coarse) {
   button { min-height: 2.4rem; }
 }

@@ -62,7 +62,7 @@ fn step(from: Spot, move: Move, line: [Spot]) -> Spot? {
   line[try list_keys.item_after(move, line.find(from), line.size, :stop, _ => true)]
 }
 
-pub view Pencils(day: Day, bay: Bay) {
+pub view Pencils(day: Day, bay: Bay, lacks_coal: Bool) {
   live is_today = day == game.reign.day
   live levers = if @is_today {
     game.reign.levers.at(bay)
@@ -85,6 +85,7 @@ pub view Pencils(day: Day, bay: Bay) {
     <Toggle
       spot={Spot { day, bay, lever: :furnace }}
       is_on={@levers.is_lit}
+      lacks_coal={lacks_coal and @levers.is_lit}
       on.toggle={set(Levers { ..@levers, is_lit: not @levers.is_lit })}
     >
       <Icon name={icons.flame}/>
@@ -92,12 +93,14 @@ pub view Pencils(day: Day, bay: Bay) {
   </div>
 }
 
-view Toggle(spot: Spot, is_on: Bool, children: view(), on.toggle) {
+view Toggle(spot: Spot, is_on: Bool, lacks_coal: Bool = false, children: view(), on.toggle) {
   live is_disabled = is_out_of_coal(spot)
 
   <button
     id="pencil-{spot.day}-{spot.bay.name}-{spot.lever.name}"
     class="for-{spot.lever.name}"
+    class.unfueled={lacks_coal}
+    data-tip={if lacks_coal { "This furnace would lack coal" } else { none }}
     aria-label="{spot.bay.title} {spot.lever.name}, {date(spot.day)}"
     aria-pressed={is_on}
     disabled={@is_disabled}
@@ -111,6 +114,6 @@ view Toggle(spot: Spot, is_on: Bool, children: view(), on.toggle) {
       Window.focus("pencil-{next.day}-{next.bay.name}-{next.lever.name}")
     }
   >
-    children()
+    if lacks_coal { "No coal" } else { children() }
   </button>
 }

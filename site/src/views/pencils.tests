@@ -71,7 +71,7 @@ test "a save from before there were plans opens as it was left" {
   tab.store(:local, "reign", planless_save)
   tab.reload()
   expect tab.texts(css(".ledger q")) == eventful_words[4..] + eventful_words[..4]
-  expect loyalties(tab) == "29 22 38 29 32 34" and tab.is_visible("5 sacks")
+  expect loyalties(tab) == "29 22 38 29 32 34" and tab.texts(css(".coal b")) == ["5 sacks"]
   expect pencilled(tab, "4th of Spring") == ["West vent", "East furnace"]
   expect tab.count(pressed) == 2 and tab.count(css(".left-cold")) == 0
 }

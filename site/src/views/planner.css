@@ -31,7 +31,7 @@ button:enabled:hover { border-color: var(--gold); }
 /* A column for each day. */
 @media (width > 50rem) {
   .leaves {
-    grid-template: repeat(5, minmax(1.65rem, auto)) / 4.6rem;
+    grid-template: repeat(6, minmax(1.65rem, auto)) / 4.6rem;
     grid-auto-columns: minmax(3.7rem, 1fr);
     grid-auto-flow: column;
     overflow-x: auto;
@@ -47,9 +47,9 @@ button:enabled:hover { border-color: var(--gold); }
 
 /* A row for each day, with the bays side by side as they are in the hall. */
 @media (width <= 50rem) {
-  .leaf { grid-template: auto 1fr / 3.9rem repeat(3, minmax(0, 1fr)); border-top: var(--ruling); }
+  .leaf { grid-template: auto auto 1fr / 3.9rem repeat(3, minmax(0, 1fr)); border-top: var(--ruling); }
   .leaf > b { padding-block: 0.2rem; }
-  .slot { grid-row: span 2; border-inline-start: var(--ruling); }
+  .slot { grid-row: span 3; border-inline-start: var(--ruling); }
   .nightly { align-self: start; }
   .legend { top: var(--pinned-height, 0); box-shadow: 0 1px var(--dusk-edge); }
   .legend > .nightly { display: none; }

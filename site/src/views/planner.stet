@@ -6,6 +6,7 @@ import ../rules/calendar { date, day_of_season, ordinal, season_of }
 import ../rules/hall { Bay }
 import ../rules/promise { Promise }
 import ../scene/villages { livery }
+import ./outlook { Skyline }
 import ./pencils { Pencils }
 import ./symbols { deed_icon }
 
@@ -23,6 +24,8 @@ pub view Planner() {
         " and furnaces "
         <Icon name={icons.flame}/>". "
         <span class="keys">"Arrow keys move between them. "</span>
+        "Each square forecasts the morning’s cloud and the day’s weather, supposing that you play the plan, "
+        "promise and release nothing more, and refuse every petitioner."
       </p>
       <button
         class="small"
@@ -37,6 +40,7 @@ pub view Planner() {
         <b>"Almanac"</b>
         for bay in Bay.all { <span>{bay.title}</span> }
         <span class="nightly">"Night wind"</span>
+        <span class="nightly">"Coal left"</span>
       </div>
       for leaf in @leaves { <DayColumn leaf={leaf}/> }
     </div>
@@ -45,6 +49,7 @@ pub view Planner() {
 
 view DayColumn(leaf: Leaf) {
   live is_today = leaf.day == game.reign.day
+  live outlook = game.forecast.for_day(leaf.day)
 
   <div
     class="leaf day-{leaf.day}"
@@ -65,7 +70,12 @@ view DayColumn(leaf: Leaf) {
     for bay in Bay.all {
       slot = leaf.slots.at(bay)
       <div class="slot in-{bay.name}" class.clashing={slot.has_clash}>
-        <Pencils day={leaf.day} bay={bay}/>
+        <Skyline played={@outlook?.played} bay={bay}/>
+        <Pencils
+          day={leaf.day}
+          bay={bay}
+          lacks_coal={@outlook is some(seen) and seen.lacks_coal.at(bay)}
+        />
         <div class="marks">
           for promise in slot.owed { <Mark promise={promise}/> }
         </div>
@@ -78,6 +88,9 @@ view DayColumn(leaf: Leaf) {
           if leaf.wind == :eastward { "east →" } else { "← west" }
         </span>
       }
+    </div>
+    <div class="nightly sacks">
+      if @outlook is some(outlook) { {outlook.coal.with_noun("sack", "sacks")} }
     </div>
   </div>
 }
