@@ -116,3 +116,5 @@ pub fn promised_both() -> BrowserTab {
   promise(tab, "Dry weather", "On", "3rd of Spring")
   tab
 }
+
+pub fn predictions(tab: BrowserTab) -> List<Text> { tab.texts(css(".predicted")) }

@@ -6,6 +6,7 @@ import ../rules/calendar { date, day_of_season, ordinal, season_of }
 import ../rules/hall { Bay }
 import ../rules/promise { Promise }
 import ../scene/villages { livery }
+import ./outcomes { Jottings, Outcomes }
 import ./outlook { Skyline }
 import ./pencils { Pencils }
 import ./symbols { deed_icon }
@@ -44,6 +45,7 @@ pub view Planner() {
       </div>
       for leaf in @leaves { <DayColumn leaf={leaf}/> }
     </div>
+    <Outcomes/>
   </section>
 }
 
@@ -92,6 +94,7 @@ view DayColumn(leaf: Leaf) {
     <div class="nightly sacks">
       if @outlook is some(outlook) { {outlook.coal.with_noun("sack", "sacks")} }
     </div>
+    <div class="jottings"><Jottings day={leaf.day}/></div>
   </div>
 }
 
