@@ -4,8 +4,10 @@ import ./briefing { rehearsed }
 import ./calendar { Day, horizon }
 import ./clerk { Clash }
 import ./hall { ByBay, Village, by_bay }
+import ./petitions { Petition }
 import ./promise { Played, Promise, Status }
 import ./reign { Reign }
+import ./terms { Terms }
 
 // `coal` is what's left that night, with the tithe.
 pub data Outlook { played: Played, clashes: List<Clash>, lacks_coal: ByBay<Bool>, coal: Int }
@@ -32,6 +34,14 @@ pub fn Forecast.new(reign: Reign) -> Forecast {
 // Returns none for a day after the steward would be deposed.
 pub fn Forecast.for_day(self, day: Day) -> read Outlook? {
   @days.first_where(outlook => outlook.played.day == day)
+}
+
+// Returns none if these terms can't be sealed. They're sealed in a copy, since the loyalty that
+// they buy could add to a tithe or put off a revolt.
+pub fn outcome_if_sealed(reign: Reign, petition: Petition, terms: Terms) -> Outcome? {
+  var trial = copy reign
+  trial.seal(petition, terms) catch _ { return none }
+  Forecast(trial).outcomes.last()
 }
 
 // Returns the reign as each of the almanac's mornings would find it, and then as the last night

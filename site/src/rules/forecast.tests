@@ -98,3 +98,15 @@ test "a pencilled day gets the same warnings as one that's set by hand" (seed: I
     expect concerns(reign, reign.clashes_today()) == concerns(by_hand, by_hand.clashes_today())
   }
 }
+
+test "a drafted promise ends as the form said that it would" (seed: Int) {
+  var rng = random.new(seed), reign = at_dawn(planned(seed))
+  for petition in copy reign.audience {
+    said = outcome_if_sealed(reign, petition, petition.ask)
+    reign.seal(petition, petition.ask)
+    outcomes = lived_through(reign, edit rng).outcomes
+    expect said is some(outcome)
+      and outcome.number == reign.ledger.promises.size
+      and outcomes.has(outcome)
+  }
+}

@@ -58,6 +58,8 @@ select { flex: 1; width: 0; min-height: 2rem; padding-block: 0; font-size: 0.95r
 .stakes, .caution { font-size: 0.9rem; }
 .stakes b { color: var(--moss); }
 .caution { color: var(--wax); }
+.under-plan { display: flex; gap: 0.35rem; font-size: 0.9rem; font-style: italic; }
+.under-plan :global(svg) { flex: none; margin-top: 0.15em; }
 .answers { display: grid; grid-template-columns: 1fr auto; gap: 0.5rem; }
 
 @media (pointer: coarse) {

@@ -4,9 +4,11 @@ import ../game
 import ../rules/advice { cautions, objection }
 import ../rules/bargain { reckoning, refusal_cost }
 import ../rules/calendar { Day, date, day_of_season, horizon, season_of }
+import ../rules/forecast { outcome_if_sealed }
 import ../rules/hall { Village }
 import ../rules/ledger { Ledger }
 import ../rules/petitions { Petition }
+import ../rules/predictions { prediction }
 import ../rules/promise { Pledge }
 import ../rules/terms { Condition, Deed, Omen, Terms, Timing }
 import ../rules/wording { condition_phrase }
@@ -33,6 +35,11 @@ pub view PromiseForm(petition: Petition) {
       <p class="problem muted">{problem}</p>
     } else if @terms is some(terms) and game.reign.draft(petition, terms) is some(pledge) {
       <Wording pledge={pledge}/>
+      if outcome_if_sealed(game.reign, petition, terms) is some(outcome) {
+        <p class="under-plan muted">
+          <Icon name={icons.pencil}/>"Under your plan, this {prediction(outcome)}."
+        </p>
+      }
       for note in cautions(game.reign, petition, terms) {
         <p class="caution"><b>"The clerk: "</b> {note}</p>
       }

@@ -1,5 +1,5 @@
 import test_tabs { css, open_tab }
-import ../playing { assemble, loyalties, promise }
+import ../playing { assemble, loyalties, pencil, predictions, promise }
 
 with test_tabs
 
@@ -56,4 +56,18 @@ test "a double click on Refuse doesn't turn away the next petitioner too" {
   tab = open_tab("/")
   tab.double_click("Refuse (−3)")
   expect loyalties(tab) == "35 35 32 35 35 35"
+}
+
+test "a draft's ending follows the plan, and is the forecast's once it's sealed" {
+  tab = open_tab("/")
+  assemble(tab, "Rain", "By", "3rd of Spring")
+  expect tab.texts(css(".under-plan"))
+    == ["Under your plan, this would be broken on the 3rd of Spring."]
+  pencil(tab, "3rd of Spring", ["Middle vent"])
+  expect tab.texts(css(".draft q")) == ["I will bring rain to Trencher by the 3rd of Spring."]
+  expect tab.texts(css(".under-plan"))
+    == ["Under your plan, this would be kept on the 3rd of Spring."]
+  expect predictions(tab).is_empty()
+  tab.click("Seal the promise")
+  expect predictions(tab) == ["No. 1 (Hob Saltcellar) would be kept on the 3rd of Spring."]
 }
