@@ -22,7 +22,7 @@
 .harsh { background: #6b2836; color: var(--tint, #fff); }
 .harsh.tint-thunder { background: #b5342e; }
 
-@media (width <= 50rem) {
+@media (22rem <= width <= 50rem) {
   .skyline { min-height: 2rem; }
-  .foreseen { flex-flow: row wrap; gap: 0 0.25rem; justify-content: center; }
+  .foreseen { flex-direction: row; gap: 0.2rem; justify-content: center; }
 }

@@ -18,7 +18,11 @@ pub view Skyline(played: Played?, bay: Bay) {
         <span class="words">
           "{weather.sky.title} "
           <span>
-            if weather.air != :mild { "{weather.air.name} " }
+            if weather.air == :freezing {
+              "frost "
+            } else if weather.air != :mild {
+              "{weather.air.name} "
+            }
             if weather.hardship() > 0 { <b>{signed(-weather.hardship())}</b> }
           </span>
         </span>

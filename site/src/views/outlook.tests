@@ -59,7 +59,9 @@ test "an idle autumn is forecast as far as the revolt, and each day of it comes 
   for i, (sizes, skies) in foretold {
     expect Bay.all.map(bay => "{tab.count(css(".drawn-{bay.name} .puff"))}").join(" ") == sizes
     for bay, summary in tab.texts(css(".forecast")) {
-      expect skies[bay].starts_with(summary.replace(", mild", "").replace(",", ""))
+      expect skies[bay].starts_with(
+        summary.replace(", mild", "").replace(",", "").replace("freezing", "frost")
+      )
     }
 
     play_day(tab)
@@ -68,4 +70,20 @@ test "an idle autumn is forecast as far as the revolt, and each day of it comes 
   }
 
   expect tab.has_text(css(".account"), "On the 2nd of Winter, Banister rose against you")
+}
+
+test "the longest weather fits its square, and no lever moves as it's pressed" {
+  set_time_limit(120s)
+  tab = resume(govern(1, :idle, until_day: 13))
+  tab.resize(each(320, 360, 1280), 800)
+  squares = tab.bounding_boxes(css(".foreseen"))
+  for i, words in tab.bounding_boxes(css(".words")) {
+    expect squares[i].x <= words.x and words.x + words.width <= squares[i].x + squares[i].width
+  }
+
+  lever = "West vent, 3rd of Autumn"
+  tab.focus(lever)
+  before = tab.bounding_box(lever)
+  tab.press("space")
+  expect weather(tab, 15)[0] == "Rain breezy" and tab.bounding_box(lever) == before
 }

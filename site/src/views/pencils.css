@@ -8,6 +8,7 @@ button {
   background: none;
   box-shadow: none;
   color: #8f85b0;
+  scroll-margin-top: 4rem;
 }
 
 .real button { border: 1px solid #6d6196; color: var(--parchment); }

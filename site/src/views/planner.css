@@ -41,6 +41,7 @@ button:enabled:hover { border-color: var(--gold); }
 
   .leaf { grid-row: 1 / -1; grid-template: subgrid / minmax(0, 1fr); border-inline-start: var(--ruling); }
   .leaf > * { border-top: var(--ruling); }
+  .margin-key { display: none; }
   .legend { inset-inline-start: 0; border: none; }
   .legend > * { justify-content: start; padding-inline-start: 0.6rem; }
   .leaf > .jottings { flex-direction: column; align-items: stretch; justify-content: start; border: none; }
