@@ -30,7 +30,7 @@ pub view Handbook(on.close) {
       <h2>"The steward’s handbook"</h2>
       <button class="small" on.click={on.close()}>"Close"</button>
     </header>
-    <div class="pages"><WeatherPage/><PromisesPage/></div>
+    <div class="pages"><WeatherPage/><PromisesPage/><PlanningPage/><ForecastPage/></div>
   </dialog.Dialog>
 }
 
@@ -45,7 +45,7 @@ view WeatherPage() {
     <h3 class="rubric">"Overnight"</h3>
     <p>
       "An open vent or a thunderstorm spends the day’s cloud. Then more gathers: {damp}, and {steam} more over a lit furnace. "
-      "A wind moves every cloud one bay along. By morning, the vents are shut and the furnaces cold."
+      "A wind moves every cloud one bay along. By morning, the vents are shut and the furnaces cold, unless you’ve pencilled otherwise."
     </p>
   </section>
 }
@@ -74,6 +74,36 @@ view PromisesPage() {
     <p>
       "Between seasons, you’re sent a sack of coal for every {loyalty_per_sack} loyalty in the hall. "
       "A village that ends a day with no loyalty deposes you."
+    </p>
+  </section>
+}
+
+view PlanningPage() {
+  <section>
+    <h3 class="rubric">"Planning ahead"</h3>
+    <p>
+      "Morning or evening, press a vent or a furnace in the almanac to pencil it in for that day. "
+      "From the keyboard, move with the arrows and press Space. Today’s are the real levers. "
+      "A later day costs nothing and commits you to nothing, and “Rub out the plan” clears them all."
+    </p>
+    <p>
+      "Each morning, the levers start as pencilled, and you can still change them. "
+      "If the coal is short, furnaces are lit from West to East while it lasts, and the clerk names those left cold."
+    </p>
+  </section>
+}
+
+view ForecastPage() {
+  <section>
+    <h3 class="rubric">"Reading the forecast"</h3>
+    <p>
+      "Each square has the morning’s cloud and the day’s weather, on red if that costs loyalty. "
+      "A numbered tag is a promise that’s owed, and stripes mark a clash that the clerk has posted, even if your plan avoids it."
+    </p>
+    <p>
+      "The pencilled notes say what would happen, and none of it has yet. A promise that would lapse is one that’s never triggered. "
+      "The forecast comes true if you play the plan, promise and release nothing more, and refuse every petitioner. "
+      "It stops on the day when you’d be deposed."
     </p>
   </section>
 }

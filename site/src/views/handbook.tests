@@ -51,3 +51,11 @@ test "an evening's save that has lost its diary doesn't leave the steward stuck"
   tab.reload()
   expect tab.is_visible("Play the day") and tab.has_text(css(".welcome"), "couldn’t be read")
 }
+
+test "the handbook explains planning" {
+  tab = open_tab("/")
+  tab.click("Handbook")
+  expect tab.has_text(css("dialog"), "the furnaces cold, unless you’ve pencilled otherwise.")
+  expect tab.has_text(css("dialog"), "furnaces are lit from West to East while it lasts")
+  expect tab.has_text(css("dialog"), "The forecast comes true if you play the plan")
+}
