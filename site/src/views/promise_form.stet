@@ -123,18 +123,41 @@ view ConditionPicker(edit chosen: Condition?, asked: Condition?) {
   <div class="part">
     <label class="rubric" for="condition">"Condition"</label>
     <select id="condition" value={@position} on.change={@chosen = @options[value]}>
-      for i, option in @options key i {
-        star = if option == asked { " ★" } else { "" }
-        <option value="{i}">
-          if option is some(condition) {
-            "If {condition_phrase(condition, game.reign.ledger)}{star}"
-          } else {
-            "Come what may{star}"
+      <option value="0">"Come what may{star(asked is none)}"</option>
+      for group in ConditionGroup.all {
+        if not @options.any(option => option.map(group_of) == group) { continue }
+        <optgroup label={group.title}>
+          for i, option in @options key i {
+            if option is some(condition) and group_of(condition) == group {
+              <option value="{i}">
+                "If {condition_phrase(condition, game.reign.ledger)}{star(option == asked)}"
+              </option>
+            }
           }
-        </option>
+        </optgroup>
       }
     </select>
   </div>
+}
+
+fn star(is_asked: Bool) -> Str {
+  if is_asked { " ★" } else { "" }
+}
+
+table ConditionGroup | title: Str {
+  promises           | "Your other promises"
+  rain               | "Rain"
+  thunder            | "Thunder"
+  sunshine           | "Sunshine"
+  frost              | "Frost"
+}
+
+table group_of(condition: Condition) -> ConditionGroup {
+  :kept(_) or :broken(_) => :promises
+  :weather(:rain, _)     => :rain
+  :weather(:thunder, _)  => :thunder
+  :weather(:sunshine, _) => :sunshine
+  :weather(:frost, _)    => :frost
 }
 
 fn conditions_on_offer(ledger: Ledger, chosen: Condition?) -> List<Condition?> {

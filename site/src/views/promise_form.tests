@@ -71,3 +71,19 @@ test "a draft's ending follows the plan, and is the forecast's once it's sealed"
   tab.click("Seal the promise")
   expect predictions(tab) == ["No. 1 (Hob Saltcellar) would be kept on the 3rd of Spring."]
 }
+
+test "the conditions are grouped, and promises get a group once there are some" {
+  tab = open_tab("/")
+  expect tab.count(css("optgroup")) == 4 and tab.count(css("#condition option")) == 1 + 4 * 6
+  for (group, start) in [
+    ("Rain", "If rain falls on"), ("Thunder", "If thunder breaks over"),
+    ("Sunshine", "If the sun shines on"), ("Frost", "If frost comes to"),
+  ] {
+    expect tab.texts(css("optgroup[label={group}] option"))
+      == Village.all.map(village => "{start} {village.title}")
+  }
+
+  promise(tab, "Rain", "By", "3rd of Spring")
+  expect tab.texts(css(`optgroup[label="Your other promises"] option`))
+    == ["keep", "break"].map(verb => "If I {verb} my word to Hob Saltcellar (No. 1)")
+}
