@@ -20,10 +20,10 @@ pub view CloudBank(cloud: Cloud) {
   </g>
 }
 
-pub view Light(weather: Weather, is_lit: Bool) {
+pub view Light(weather: Weather, is_lit: Bool, is_evening: Bool) {
   <path
     class="wash sunbeams"
-    class.showing={weather.sky == :sunshine}
+    class.showing={weather.sky == :sunshine and not is_evening}
     fill="url(#sunbeam)"
     d="M121 210H159L135 530H20ZM181 190H219L255 530H150ZM241 210H279L385 530H272Z"
   />

@@ -23,13 +23,13 @@ pub view Scene(played: Played, is_evening: Bool) {
     <Outdoors/>
     for bay in Bay.all {
       <g class="drawn-{bay.name}" transform="translate({Int(bay) * bay_width} 0)">
-        <BayScene bay={bay} played={played}/>
+        <BayScene bay={bay} played={played} is_evening={is_evening}/>
       </g>
     }
   </svg>
 }
 
-view BayScene(bay: Bay, played: Played) {
+view BayScene(bay: Bay, played: Played, is_evening: Bool) {
   live weather = played.weather(bay)
   live levers = played.levers.at(bay)
   live villages = Village.all.filter(village => village.bay == bay)
@@ -38,7 +38,7 @@ view BayScene(bay: Bay, played: Played) {
     <Wall/>
     <Furniture bay={bay}/>
     for village in @villages { <Hamlet village={village}/> }
-    <Light weather={@weather} is_lit={@levers.is_lit}/>
+    <Light weather={@weather} is_lit={@levers.is_lit} is_evening={is_evening}/>
     <Fall sky={@weather.sky}/>
     <Arch/>
     <Vent is_open={@levers.is_open}/>

@@ -78,3 +78,11 @@ test "an empty cellar lights no furnace" {
 
   expect tab.texts(css(".coal b")) == ["0 sacks"] and tab.is_disabled("West furnace")
 }
+
+test "no sunbeams fall under the moon" {
+  tab = open_tab("/")
+  play_day(tab)
+  expect tab.count(css(".sunbeams.showing")) == 0
+  tab.click("Next morning")
+  expect tab.count(css(".sunbeams.showing")) == 2
+}
