@@ -1,3 +1,3 @@
 .ledger { order: 5; }
 small { display: block; }
-.outcome { display: grid; gap: 0.25rem; justify-items: start; padding-block: 0.2rem; }
+.outcome { display: grid; gap: 0.25rem; justify-items: start; padding: 0.2rem 0.75rem 0.2rem 0; }

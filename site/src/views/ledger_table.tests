@@ -38,3 +38,14 @@ test "begging release quotes the promise that was picked, and releases just that
     == ["Active", "Kept", "Never triggered", "Broken", "Released", "Released"]
   expect tab.texts(css(".ledger q"))[1..] == eventful_words
 }
+
+test "the longest stamp keeps clear of the table's edge" {
+  set_time_limit(120s)
+  tab = resume(eventful_morning())
+  for width in [360, 1280] {
+    tab.resize(width, 800)
+    stamp = tab.bounding_box(css(".ledger .is-never_triggered"))
+    table = tab.bounding_box(css(".ledger table"))
+    expect stamp.x + stamp.width + 8.0 <= table.x + table.width
+  }
+}
