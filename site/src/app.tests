@@ -47,3 +47,17 @@ test "in a reign that's played from the page, each promise is chronicled as it w
 
   expect drafts.size > 10 and tab.texts(css("q")) == drafts
 }
+
+test "on a phone, each village's name can be read, and stays in its own bay" {
+  set_time_limit(120s)
+  tab = open_tab("/")
+  tab.resize(360, 740)
+  hall = tab.bounding_box(css(".scene"))
+  names = tab.bounding_boxes(css(".scene text"))
+  expect names.size == 6
+  for i, name in names {
+    bay_start = hall.x + F64(i / 2) * hall.width / 3.0
+    expect name.height >= 13.0 and not names[..i].any(other => other.overlaps(name))
+    expect bay_start <= name.x and name.x + name.width <= bay_start + hall.width / 3.0
+  }
+}

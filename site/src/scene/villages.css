@@ -13,3 +13,15 @@ text {
   font-weight: 700;
   text-anchor: middle;
 }
+
+/* The names grow as the picture shrinks, and make way for the houses and the next bay. */
+@media (max-width: 50rem) {
+  text { font-size: 30px; stroke-width: 0.22em; translate: var(--inward, 0) var(--drop, 0.3em); }
+  .by-west-pier { --inward: 0.6em; }
+  .by-east-pier { --inward: -0.9em; }
+  .below { --drop: 0.4em; }
+}
+
+@media (max-width: 30rem) {
+  text { font-size: 44px; }
+}
