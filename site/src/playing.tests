@@ -106,7 +106,9 @@ pub fn play_on(tab: BrowserTab, days: Int) {
 }
 
 // Returns the forecast's clouds for a day, from West to East.
-pub fn clouds(tab: BrowserTab, day: Int) -> Text { tab.texts(css(".day-{day} .measure b")).join(" ") }
+pub fn clouds(tab: BrowserTab, day: Int) -> Text {
+  tab.texts(css(".day-{day} .measure b")).join(" ")
+}
 
 pub fn weather(tab: BrowserTab, day: Int) -> List<Text> { tab.texts(css(".day-{day} .words")) }
 

@@ -28,6 +28,14 @@ pub spec fn does(deed: Deed, day: Int, cloud: Int, levers: Levers) -> Bool {
   }
 }
 
+// How a bay's levers start a morning. The vent is as pencilled, and so is the furnace, unless those
+// that are pencilled to the west of it would take all the coal.
+pub spec fn as_pencilled(bay: Bay, pencilled: ByBay<Levers>, coal: Int) -> Levers {
+  wanted = in_bay(bay, pencilled)
+  ahead = Bay.all.count(other => Int(other) < Int(bay) and in_bay(other, pencilled).is_lit)
+  Levers { is_open: wanted.is_open, is_lit: wanted.is_lit and ahead < coal }
+}
+
 // A deed counts only in the bay where the promise's holder lives.
 pub spec fn was_done(pledge: Pledge, played: Played) -> Bool {
   bay = pledge.holder.village.bay

@@ -2,7 +2,9 @@
 import json { Json }
 import ./bargain { appraise, is_hedged, reckoning, refusal_cost }
 import ./calendar { Day, day_of_season, horizon, last_day, season_length, season_of }
-import ./charter { are_abandoned, are_settled, in_bay, is_entered, is_released, may_be_released }
+import ./charter {
+  are_abandoned, are_settled, as_pencilled, in_bay, is_entered, is_released, may_be_released,
+}
 import ./clerk { Clash, clashes_on, is_real, misses_none }
 import ./evidence { is_truthful }
 import ./hall { Bay, ByBay, Levers, Village, by_bay }
@@ -62,6 +64,7 @@ pub type Reign {
   }
   claim every method except [set_levers, pass_night] { @levers == old @levers }
   claim every method except [pass_night] { @day == old @day and @clouds == old @clouds }
+  claim every method except [pencil, rub_out_plan] { @plan == old @plan }
   // No move makes the ledger say something that the diary doesn't bear out.
   claim every method {
     if is_truthful(old self) { is_truthful(self) }
@@ -112,18 +115,43 @@ pub fn Reign.set_levers(edit self, bay: Bay, setting: Levers) {
 
 // Only a later day can be pencilled, since today's settings are the real levers.
 pub fn Reign.pencil(edit self, day: Day, bay: Bay, setting: Levers) {
+  // Pencilling costs nothing, and isn't refused for want of coal.
+  claim identical(self, Reign { ..old self, plan: @plan })
+  claim succeeds == (@phase is :morning | :evening and @day < day <= horizon(@day))
+  claim if succeeds { in_bay(bay, @plan.days[day - 1]) == setting }
+  claim every i, before in old @plan.days {
+    every other: Bay {
+      (i == day - 1 and other == bay) or in_bay(other, @plan.days[i]) == in_bay(other, before)
+    }
+  }
+
   if @phase is :over(_) or day <= @day { fail Refusal.out_of_turn }
   if day > horizon(@day) { fail Refusal.too_far_off }
   @plan.for_day(day).at(bay) = setting
 }
 
 pub fn Reign.rub_out_plan(edit self) {
+  claim identical(self, Reign { ..old self, plan: @plan })
+  claim succeeds == (@phase is :morning | :evening)
+  claim every i in 0..@day { @plan.days[i] == (old @plan).days[i] }
+  claim if succeeds {
+    every i in @day..24 {
+      every bay: Bay {
+        in_bay(bay, @plan.days[i]) == Levers { is_open: false, is_lit: false }
+      }
+    }
+  }
+
   if @phase is :over(_) { fail Refusal.out_of_turn }
   @plan.rub_out_after(@day)
 }
 
 // Whether this furnace was pencilled in for this morning, lacked the coal, and is still cold.
 pub fn Reign.is_left_cold(self, bay: Bay) -> Bool {
+  spec wanted = @plan.days[@day - 1]
+  spec was_short = as_pencilled(bay, wanted, @coal) != in_bay(bay, wanted)
+  claim result == (@phase == :morning and was_short and not in_bay(bay, @levers).is_lit)
+
   pencilled = @plan.for_day(@day)
   @phase == :morning
     and pencilled.at(bay).is_lit
@@ -281,6 +309,14 @@ pub fn Reign.pass_night(edit self) {
   claim if succeeds and not is_the_end {
     @phase == :morning and @day == old @day + 1 and @ledger.promises == old @ledger.promises
   }
+
+  claim if succeeds and not is_the_end {
+    every bay: Bay {
+      in_bay(bay, @levers) == as_pencilled(bay, @plan.days[@day - 1], @coal)
+    }
+  }
+
+  claim @coal == old @coal
 
   // A steward who sees the year out isn't blamed for anything by leaving.
   claim if old @day == 24 { @ledger.promises == old @ledger.promises }

@@ -46,7 +46,13 @@ pub view Signpost(village: Village) {
   live place = site(village)
   live is_on_floor = @place.1 > 500
 
-  <text class.by-west-pier={@place.0 < 100} class.by-east-pier={@place.0 > 300} class.below={not @is_on_floor} x={@place.0} y={@place.1 + (if @is_on_floor { -66 } else { 23 })}>
+  <text
+    class.by-west-pier={@place.0 < 100}
+    class.by-east-pier={@place.0 > 300}
+    class.below={not @is_on_floor}
+    x={@place.0}
+    y={@place.1 + (if @is_on_floor { -66 } else { 23 })}
+  >
     {village.title}
   </text>
 }
