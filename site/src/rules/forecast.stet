@@ -46,7 +46,13 @@ pub fn outcome_if_sealed(reign: Reign, petition: Petition, terms: Terms) -> Outc
 
 // Returns the reign as each of the almanac's mornings would find it, and then as the last night
 // would leave it.
-fn dawns_ahead(reign: Reign) -> List<Reign> {
+pub fn dawns_ahead(reign: Reign) -> List<Reign> {
+  claim result.size > 0 and identical(result[0], at_dawn(reign))
+  claim every i in 1..result.size { identical(result[i], at_dawn(rehearsed(result[i - 1]))) }
+  claim every i, dawn in result {
+    (i < result.size - 1) == (dawn.phase == :morning and dawn.day <= horizon(reign.day))
+  }
+
   var dawns: List<Reign> = [at_dawn(reign)]
   loop {
     latest = dawns[dawns.size - 1]

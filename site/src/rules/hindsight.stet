@@ -1,0 +1,64 @@
+// The harm to rule out is a forecast that misleads. So a steward takes one, answers nobody, plays
+// the days by the game's real moves, and checks all that it said. This is only for proofs.
+import ./calendar { horizon }
+import ./forecast { Deposal, Forecast, Outcome, dawns_ahead, outcome_if_sealed }
+import ./hall { by_bay }
+import ./petitions { Petition }
+import ./reign { Reign }
+import ./terms { Terms }
+
+pub fn the_forecast_comes_true(start: Reign) -> Bool {
+  claim succeeds and result
+
+  said = Forecast(start)
+  spec dawns = dawns_ahead(start)
+  var reign = copy start, played = 0
+  if reign.phase == :evening { reign.pass_night() }
+  while reign.phase == :morning and reign.day <= horizon(start.day) {
+    invariant 0 <= played < dawns.size and identical(reign, dawns[played])
+
+    outlook = said.days.get(played) else return false
+    if outlook.lacks_coal != by_bay(bay => reign.is_left_cold(bay)) { return false }
+    clashes = reign.clashes_today()
+    if outlook.played != reign.today() or outlook.clashes != clashes { return false }
+    reign.play_day(clashes)
+    if outlook.coal != reign.coal { return false }
+    reign.pass_night()
+    played += 1
+  }
+
+  said.days.size == played
+    and has_true_deposal(said, reign)
+    and has_true_outcomes(said, start, reign)
+}
+
+fn has_true_deposal(said: Forecast, end: Reign) -> Bool {
+  match said.deposal {
+    some(Deposal { day, by }) => end.phase == :over(:deposed(by)) and end.day == day
+    none => end.phase is not :over(:deposed(_))
+  }
+}
+
+fn has_true_outcomes(said: Forecast, start: Reign, end: Reign) -> Bool {
+  open = start.ledger.promises.filter(promise => promise.is_open())
+  if said.outcomes.size != open.size { return false }
+  for i, Outcome { number, set_off_on, status } in said.outcomes {
+    ended = end.ledger.promises[number - 1]
+    if number != open[i].number or status != ended.status { return false }
+    if open[i].status == :active and set_off_on is not none { return false }
+    if open[i].status == :waiting and set_off_on != ended.triggered_on { return false }
+  }
+
+  true
+}
+
+// What the form says of a draft is what the forecast says of that promise, once it's sealed.
+pub fn sealing_holds_no_surprise(take reign: Reign, petition: Petition, terms: Terms) -> Bool {
+  claim result
+
+  said = outcome_if_sealed(reign, petition, terms)
+  reign.seal(petition, terms) catch _ { return said is none }
+  said is some(outcome)
+    and outcome.number == reign.ledger.promises.size
+    and Forecast(reign).outcomes.has(outcome)
+}
