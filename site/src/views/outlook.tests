@@ -87,3 +87,12 @@ test "the longest weather fits its square, and no lever moves as it's pressed" {
   tab.press("space")
   expect weather(tab, 15)[0] == "Rain breezy" and tab.bounding_box(lever) == before
 }
+
+test "a furnace that lacks coal is still marked on its morning, until a sack is freed" {
+  tab = open_tab("/")
+  pencil_too_many_fires(tab)
+  play_on(tab, 2)
+  expect tab.name_of(css(".unfueled")) == "East furnace, 3rd of Spring"
+  tab.click("Middle furnace")
+  expect tab.count(css(".unfueled")) == 0
+}

@@ -85,7 +85,7 @@ pub view Pencils(day: Day, bay: Bay, lacks_coal: Bool) {
     <Toggle
       spot={Spot { day, bay, lever: :furnace }}
       is_on={@levers.is_lit}
-      lacks_coal={lacks_coal and @levers.is_lit}
+      lacks_coal={lacks_coal}
       on.toggle={set(Levers { ..@levers, is_lit: not @levers.is_lit })}
     >
       <Icon name={icons.flame}/>
@@ -96,11 +96,14 @@ pub view Pencils(day: Day, bay: Bay, lacks_coal: Bool) {
 view Toggle(spot: Spot, is_on: Bool, lacks_coal: Bool = false, children: view(), on.toggle) {
   live is_disabled = is_out_of_coal(spot)
 
+  // A furnace that was left cold today stays marked until a sack is freed for it.
+  live is_unfueled = lacks_coal and (is_on or @is_disabled)
+
   <button
     id="pencil-{spot.day}-{spot.bay.name}-{spot.lever.name}"
     class="for-{spot.lever.name}"
-    class.unfueled={lacks_coal}
-    data-tip={if lacks_coal { "This furnace would lack coal" } else { none }}
+    class.unfueled={@is_unfueled}
+    data-tip={if @is_unfueled { "This furnace would lack coal" } else { none }}
     aria-label="{spot.bay.title} {spot.lever.name}, {date(spot.day)}"
     aria-pressed={is_on}
     disabled={@is_disabled}
@@ -114,6 +117,6 @@ view Toggle(spot: Spot, is_on: Bool, lacks_coal: Bool = false, children: view(),
       Window.focus("pencil-{next.day}-{next.bay.name}-{next.lever.name}")
     }
   >
-    if lacks_coal { "No coal" } else { children() }
+    if @is_unfueled { "No coal" } else { children() }
   </button>
 }
