@@ -8,7 +8,7 @@ one vent and one furnace.
    refuse. A promise buys loyalty at once. Its condition can be some weather, or your keeping or
    breaking another promise.
 2. **Set the vents and furnaces.** The hall shows the weather that they'll make, and the almanac
-   shows what's owed in the days ahead.
+   shows what's owed in the days ahead. Pencil in a plan there, and see what would come of it.
 3. **Play the day,** and hear your words quoted back to you.
 
 The reign ends after winter, or when a village's loyalty is gone, or when you abdicate. The clerk
@@ -106,9 +106,28 @@ the same for a promise that's being drafted.
 
 **The forecast comes true,** if you answer nobody and play the days as planned.
 
+- Proved: take a forecast on any morning or evening, and then only play the days and pass the
+  nights. Each day has the clouds, levers, cold furnaces, clashes and night's coal that it gave, and
+  it has just the days that you get to play, as far as the almanac goes. Each open promise is set
+  off and ends as it said, and you're deposed just if, when and by whom it said.
+- Proved: a morning's vents are as pencilled, and its furnaces are lit from West to East while the
+  coal lasts. The clerk finds just those that lacked coal and are still cold.
+- Proved: the outcome that the form is given for a draft is the forecast's once it's sealed.
+- Only tested: that it also comes true if you refuse petitioners to their faces, that every open
+  promise ends within it, and that the almanac, the form and the desk word and draw all of this.
+
 **Pencilling a later day costs nothing, and commits you to nothing.**
 
+- Proved: pencilling changes that day and bay of the plan, and nothing else in the reign. It's never
+  refused for want of coal. Rubbing out clears every later day and changes nothing else, and no
+  other move changes the plan. Whether you may set today's levers doesn't depend on it.
+- Only tested: that the almanac's buttons make those moves, by mouse, touch and keyboard, and that
+  the plan is saved and older saves open.
+
 **A pencilled day gets the same warnings as one that you set by hand.**
+
+- Proved: the clerk's warnings of clashes and breaches, above, hold whatever was pencilled.
+- Only tested: that her whole question is word for word the same.
 
 ## Where the brief was silent
 
@@ -124,17 +143,23 @@ the same for a promise that's being drafted.
 - The desk names a furnace that was left cold for as long as it's cold that morning. It isn't lit for
   you if you free a sack, and one that you put out yourself isn't named.
 - Rubbing out the plan asks no question, and can't be undone.
+- On the last evening of a season, the almanac still ends where it did that morning.
+- The forecast counts a promise that a deposal would cut short as broken, or never triggered, on
+  that day, as the chronicle would.
 - Loyalty stays between 0 and 100. Everyone's first reign has the same wind and order of pleas, and
   later ones are shuffled. A new reign replaces the last chronicle, so the page asks first.
 
 ## The code
 
 In site/src, `rules/` has the game, with no vars or views. Start at `reign.stet`, `ledger.stet` and
-`clerk.stet`. `charter.stet` and `evidence.stet` are only for proofs, and must never be merged with
-the code that they check. `game.stet` holds the saved reign, `scene/` draws the hall and its people,
-and `views/` has the rest of the page.
+`clerk.stet`, and for planning at `plan.stet` and `forecast.stet`. `charter.stet`, `evidence.stet`
+and `hindsight.stet` are only for proofs, and must never be merged with the code that they check.
+`game.stet` holds the saved reign, `scene/` draws the hall and its people, and `views/` has the rest
+of the page.
 
-It uses Stet's look, icons, dialog, toasts, tooltips and data table. The almanac isn't a data table,
-since it's a calendar with a column for each day, and has nothing to sort or filter. The condition
-is a plain `<select>` and not a menu or a combobox, since its options are just text. The hall isn't
-zoomable, since it holds no controls, and the panels below it give its weather in words.
+It uses Stet's look, icons, dialog, toasts, tooltips, list keys and data table. The almanac isn't a
+data table or its grid, since it's a calendar with nothing to sort, filter or type in. Its days run
+across, or down on a phone, and its levers are one Tab stop with arrow keys between them. The
+condition is a plain `<select>` in groups, and not a menu or a combobox, since its options are just
+text. The hall isn't zoomable, since it holds no controls, and the panels below it give its weather
+in words.
