@@ -100,9 +100,9 @@ Each morning, the levers start as pencilled. If the coal is short, furnaces are 
 East while it lasts, and the clerk's desk names each one that was left cold.
 
 The forecast runs to the almanac's last day, or to the day when you'd be deposed. It supposes that
-you play the plan, promise and release nothing more, and refuse every petitioner. It gives each
-day's clouds, weather, coal and clashes, and what would become of each open promise. The form gives
-the same for a promise that's being drafted.
+you play the plan, beg no more grace, promise and release nothing more, and refuse every petitioner.
+It gives each day's clouds, weather, coal and clashes, and what would become of each open promise.
+The form gives the same for a promise that's being drafted.
 
 **The forecast comes true,** if you answer nobody and play the days as planned.
 
@@ -129,6 +129,22 @@ the same for a promise that's being drafted.
 - Proved: the clerk's warnings of clashes and breaches, above, hold whatever was pencilled.
 - Only tested: that her whole question is word for word the same.
 
+## A day's grace
+
+In the morning, the ledger offers a day's grace for each active promise that's due *on* or *by* a
+day. So does the clerk's desk, if that promise will be broken today. Each can have it once, and only
+if the new day is in the almanac. It's independent of the village's release.
+
+The page asks first. A yes costs 3 loyalty in the holder's village at once, and makes the promise due
+one day later. From then on, that's its deadline for every purpose, and its prices stay the same.
+Your words are still quoted as you spoke them, with the new day beside them. Grace is saved with the
+reign, and an older save has none.
+
+**A deadline moves only when you beg it, by one day, and once for each promise.**
+
+**Begging grace changes no other promise, no other village's loyalty, and no coal, lever or
+pencilling.**
+
 ## Where the brief was silent
 
 - A deed is owed *on* a day, *by* a day, or *every day through* one. A promise that's due by a day
@@ -146,6 +162,10 @@ the same for a promise that's being drafted.
 - On the last evening of a season, the almanac still ends where it did that morning.
 - The forecast counts a promise that a deposal would cut short as broken, or never triggered, on
   that day, as the chronicle would.
+- Grace doesn't move a promise that hangs on the graced one, so that may now lapse first. Nor does it
+  move the day that a waiting petitioner asks for, so the form may want a later one. Petitioners who
+  come on later mornings go by the new day.
+- A village with 3 loyalty or less still grants grace, as it does a release, and is left with none.
 - Loyalty stays between 0 and 100. Everyone's first reign has the same wind and order of pleas, and
   later ones are shuffled. A new reign replaces the last chronicle, so the page asks first.
 
