@@ -41,6 +41,11 @@ pub fn erratic_stages(seed: Int) -> List<Reign> {
       reign.beg_release(reign.ledger.promises.size - rng.below(3)) catch _ {}
     }
 
+    if rng.chance(0.4) {
+      stages.push(reign)
+      reign.beg_grace(reign.ledger.promises.size - rng.below(4)) catch _ {}
+    }
+
     for bay in Bay.all {
       reign.set_levers(bay, Levers { is_open: rng.chance(0.4), is_lit: rng.chance(0.3) }) catch _ {}
     }
@@ -87,10 +92,11 @@ fn audited(promise: Promise, reign: Reign) -> (Ending, Int?) {
   }
 
   bay = promise.pledge.holder.village.bay
-  for day in first..=min(terms.deadline, reign.diary.size) {
+  deadline = if promise.has_grace { terms.deadline + 1 } else { terms.deadline }
+  for day in first..=min(deadline, reign.diary.size) {
     played = reign.diary[day - 1].played
     is_done = terms.deed.is_done(played.levers.at(bay), played.weather(bay))
-    if day == terms.deadline {
+    if day == deadline {
       return (if is_done { :kept } else { :broken }, day)
     }
 
@@ -116,6 +122,14 @@ test "erratic reigns reach every ending" {
   expect promises.count(promise => promise.triggered_on is not none) > 10
 }
 
+test "erratic reigns reach every ending that can follow grace" {
+  graced = List
+    .filled_by(40, seed => erratic_reign(seed))
+    .flat_map(reign => reign.ledger.promises.filter(promise => promise.has_grace))
+  expect Ending.all.filter(ending => graced.any(promise => promise.ending() == ending))
+    == [:kept, :broken, :released]
+}
+
 // Whether a reader of the chronicle would find that the promise's condition came true in time.
 fn is_seen_to_come_true(promise: Promise, reign: Reign) -> Bool {
   Terms { condition: some(condition), deadline, .. } = promise.pledge.terms else return false
@@ -139,13 +153,14 @@ test "whoever speaks of a lapsed promise agrees with the rest of the chronicle" 
   }
 }
 
-// What a village gains or loses by the promises that were made or ended between two stages.
+// What a village gains or loses by the promises that were made, graced or ended between two stages.
 fn earnings(village: Village, before: Reign, now: Reign) -> Int {
   var total = 0
   for i, promise in now.ledger.promises {
     worth = Int(promise.pledge.worth)
     is_theirs = promise.pledge.holder.village == village
     if i >= before.ledger.promises.size and is_theirs { total += worth }
+    if is_theirs and promise.has_grace and not before.ledger.promises[i].has_grace { total -= 3 }
     :ended(how, _) = promise.status else continue
     if before.ledger.promises[i].status is :ended(_, _) { continue }
 

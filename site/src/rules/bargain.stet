@@ -5,6 +5,7 @@ import ./promise { Ending, Pledge }
 import ./terms { Terms, needs }
 
 pub const refusal_cost = 3
+pub const grace_cost = 3
 
 // Word of a broken promise gets round, and costs this much in each of the other villages.
 pub const gossip_cost = 1

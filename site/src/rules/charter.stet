@@ -3,7 +3,7 @@
 // helper would change both sides of a claim at once.
 import ./hall { Bay, ByBay, Levers, Setting, Village }
 import ./promise { Ending, Played, Pledge, Promise, Status }
-import ./terms { Condition, Deed, Omen, Terms }
+import ./terms { Condition, Deed, Omen }
 
 spec fn is_winter(day: Int) -> Bool { day >= 19 }
 
@@ -53,27 +53,33 @@ pub spec fn was_seen(omen: Omen, village: Village, played: Played) -> Bool {
   }
 }
 
+// A promise is due on the day that it names, or on the next if it has had grace.
+pub spec fn due_day(promise: Promise) -> Int {
+  named = promise.pledge.terms.deadline
+  if promise.has_grace { named + 1 } else { named }
+}
+
 // Whether the deed can't be left undone on this day. One that's promised by a day can wait until
 // the last.
-pub spec fn is_owed(terms: Terms, day: Int) -> Bool {
-  match terms.timing {
-    :on_day | :by_day => day == terms.deadline
-    :daily => day <= terms.deadline
+pub spec fn is_owed(promise: Promise, day: Int) -> Bool {
+  match promise.pledge.terms.timing {
+    :on_day | :by_day => day == due_day(promise)
+    :daily => day <= due_day(promise)
   }
 }
 
 pub spec fn is_broken_by(promise: Promise, played: Played) -> Bool {
   promise.status == :active
-    and is_owed(promise.pledge.terms, played.day)
+    and is_owed(promise, played.day)
     and not was_done(promise.pledge, played)
 }
 
 // How a day leaves a promise that was active that morning.
-spec fn verdict(pledge: Pledge, played: Played) -> Status {
+spec fn verdict(promise: Promise, played: Played) -> Status {
   (kept, broken) = (Status.ended(:kept, played.day), Status.ended(:broken, played.day))
-  is_done = was_done(pledge, played)
-  has_days_left = played.day < pledge.terms.deadline
-  match pledge.terms.timing {
+  is_done = was_done(promise.pledge, played)
+  has_days_left = played.day < due_day(promise)
+  match promise.pledge.terms.timing {
     :on_day => if has_days_left { :active } else if is_done { kept } else { broken }
     :by_day => if is_done { kept } else if has_days_left { :active } else { broken }
     :daily => if not is_done { broken } else if has_days_left { :active } else { kept }
@@ -110,10 +116,10 @@ pub spec fn can_yet_come_true(condition: Condition?, older: [Promise]) -> Bool {
 // A promise that's set off isn't judged until the next day. One that isn't set off lapses as soon
 // as the promise that it hangs on has ended otherwise, or else on the eve of its deadline.
 pub spec fn after_day(promise: Promise, played: Played, older: [Promise]) -> Promise {
-  Terms { condition, deadline, .. } = promise.pledge.terms
+  (condition, deadline) = (promise.pledge.terms.condition, due_day(promise))
   match promise.status {
     :ended(_, _) => promise
-    :active => Promise { ..promise, status: verdict(promise.pledge, played) }
+    :active => Promise { ..promise, status: verdict(promise, played) }
     :waiting if has_come_true(condition, played, older) => Promise {
       ..promise,
       status: :active,
@@ -198,7 +204,7 @@ pub spec fn insists_on(promise: Promise, bay: Bay, setting: Setting, day: Int) -
   Pledge { holder, terms, .. } = promise.pledge
   promise.status == :active
     and holder.village.bay == bay
-    and is_owed(terms, day)
+    and is_owed(promise, day)
     and calls_for(terms.deed, setting, day)
 }
 

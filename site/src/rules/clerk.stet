@@ -94,7 +94,7 @@ pub proof fn silence_is_safe(
   }
 
   require every clash in clashes_on(promises, day) { not clash.is_certain }
-  require promise.status == :active and is_owed(promise.pledge.terms, day)
+  require promise.status == :active and is_owed(promise, day)
   require does(deed, day, cloud, working)
 
   claim does(deed, day, cloud, shared)

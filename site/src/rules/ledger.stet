@@ -3,8 +3,8 @@
 import json { Json }
 import ./calendar { Day, last_day }
 import ./charter {
-  after_day, are_abandoned, are_settled, can_yet_come_true, is_broken_by, is_entered, is_released,
-  was_done,
+  after_day, are_abandoned, are_settled, can_yet_come_true, due_day, is_broken_by, is_entered,
+  is_released, was_done,
 }
 import ./promise { Played, Pledge, Promise, Status }
 import ./terms { Terms }
@@ -29,8 +29,8 @@ pub Ledger is Json
 // A promise that's still waiting needs one day for its condition, and another for its deed.
 spec fn is_timely(promise: Promise, days_played: Int) -> Bool {
   match promise.status {
-    :waiting => promise.pledge.terms.deadline > days_played + 1
-    :active => promise.pledge.terms.deadline > days_played
+    :waiting => due_day(promise) > days_played + 1
+    :active => due_day(promise) > days_played
     :ended(_, _) => true
   }
 }
@@ -116,6 +116,21 @@ pub fn Ledger.release(edit self, number: Int) {
   promise = @find(number) else fail LedgerError.not_open
   if not promise.is_open() { fail LedgerError.not_open }
   @promises[number - 1].status = :ended(:released, @days_played + 1)
+}
+
+// Whether this promise could be put off by a day, to one that's no later than `latest`.
+pub fn Ledger.can_grant_grace(self, number: Int, latest: Day) -> Bool {
+  promise = @find(number) else return false
+  promise.status == :active
+    and promise.pledge.terms.timing != :daily
+    and not promise.has_grace
+    and promise.deadline() < latest
+}
+
+pub fn Ledger.grant_grace(edit self, number: Int) {
+  require @can_grant_grace(number, last_day)
+
+  @promises[number - 1] = Promise { ..@promises[number - 1], has_grace: true }
 }
 
 // Promises are settled oldest first, so each condition sees how the promise that it names has

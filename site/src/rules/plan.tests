@@ -102,5 +102,6 @@ test "a save from before there were plans loses nothing, and has nothing pencill
   reign = json.decode<Reign>(planless_save)
   expect reign.plan.days.all(levers => levers == by_bay(_ => Levers {}))
   (start, some(diary)) = planless_save.cut_text(`"diary"`) else panic("the save has no diary")
-  expect json.encode(reign).starts_with(start) and json.encode(reign).ends_with(diary)
+  rewritten = json.encode(reign).replace(`,"has_grace":false`, "")
+  expect rewritten.starts_with(start) and rewritten.ends_with(diary)
 }

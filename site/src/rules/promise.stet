@@ -1,5 +1,5 @@
 // The life of one promise. It may wait for its condition, then it's active, and then it ends.
-import ./calendar { Day, season_of }
+import ./calendar { Day, last_day, season_of }
 import ./charter { is_owed, was_done, was_seen }
 import ./hall { Bay, ByBay, Levers, Setting, Village }
 import ./people { Person }
@@ -21,13 +21,15 @@ pub data Pledge { holder: Person, terms: Terms, words: Text, worth: Worth, is_he
 
 pub type Worth = Int where 1 <= it <= 12
 
+// A day's grace is kept apart from the pledge, which stays as it was spoken.
 pub data Promise {
   key number: Int,
   made_on: Day,
   pledge: Pledge,
   status: Status,
   triggered_on: Day? = none,
-}
+  has_grace: Bool = false,
+} where not has_grace or pledge.terms.deadline < last_day
 
 // One day as it was played, or as it would be with the levers where they are.
 pub data Played { day: Day, clouds: ByBay<Cloud>, levers: ByBay<Levers> }
@@ -44,6 +46,9 @@ pub fn Promise.village(self) -> Village { @pledge.holder.village }
 
 pub fn Promise.bay(self) -> Bay { @village().bay }
 
+// Returns the day that it's due. The one in its terms is only the day that was first named.
+pub fn Promise.deadline(self) -> Day { @pledge.terms.deadline + Int(@has_grace) }
+
 pub fn Promise.is_open(self) -> Bool { @status is :waiting | :active }
 
 pub fn Promise.ending(self) -> Ending? {
@@ -52,10 +57,9 @@ pub fn Promise.ending(self) -> Ending? {
 
 // Whether failing to do the deed on this day would break the promise, were it active then.
 pub fn Promise.is_due_on(self, day: Day) -> Bool {
-  claim result == is_owed(@pledge.terms, day)
+  claim result == is_owed(self, day)
 
-  terms = @pledge.terms
-  if terms.timing == :daily { day <= terms.deadline } else { day == terms.deadline }
+  if @pledge.terms.timing == :daily { day <= @deadline() } else { day == @deadline() }
 }
 
 pub fn Promise.demands(self, setting: Setting, day: Day) -> Bool {
@@ -74,7 +78,7 @@ fn Promise.judged(self, played: Played) -> Status {
     return if @is_due_on(played.day) { :ended(:broken, played.day) } else { :active }
   }
 
-  is_finished = terms.timing == :by_day or played.day == terms.deadline
+  is_finished = terms.timing == :by_day or played.day == @deadline()
   if is_finished { :ended(:kept, played.day) } else { :active }
 }
 
@@ -107,7 +111,7 @@ pub fn Promise.after(self, played: Played, earlier: [Promise]) -> Promise {
   terms = @pledge.terms
   match terms.condition.map(condition => outlook(condition, played, earlier)) {
     some(:met) => Promise { ..self, status: :active, triggered_on: played.day }
-    some(:possible) if played.day + 1 < terms.deadline => self
+    some(:possible) if played.day + 1 < @deadline() => self
     else => Promise { ..self, status: :ended(:never_triggered, played.day) }
   }
 }

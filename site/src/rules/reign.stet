@@ -1,6 +1,6 @@
 // A whole game, and the moves that a steward can make in it.
 import json { Json }
-import ./bargain { appraise, is_hedged, reckoning, refusal_cost }
+import ./bargain { appraise, grace_cost, is_hedged, reckoning, refusal_cost }
 import ./calendar { Day, day_of_season, horizon, last_day, season_length, season_of }
 import ./charter {
   are_abandoned, are_settled, as_pencilled, in_bay, is_entered, is_released, may_be_released,
@@ -23,7 +23,14 @@ pub type Phase = morning | evening | over(Fate)
 // What the clerk writes down about a day. `before` is the loyalty just before it was played.
 pub data Entry { played: Played, before: Loyalties, after: Loyalties, unheard: Int, tithe: Int }
 
-pub type Refusal = out_of_turn | worthless | too_far_off | no_coal | favor_spent | unwarned
+pub type Refusal =
+  | out_of_turn
+  | worthless
+  | too_far_off
+  | no_coal
+  | favor_spent
+  | no_grace
+  | unwarned
 
 pub type Reign {
   pub readonly seed: Int,
@@ -59,7 +66,7 @@ pub type Reign {
   claim every method except [play_day] {
     @ledger.days_played == old @ledger.days_played and @diary == old @diary
   }
-  claim every method except [seal, beg_release, play_day, pass_night, abdicate, finish] {
+  claim every method except [seal, beg_release, beg_grace, play_day, pass_night, abdicate, finish] {
     @ledger.promises == old @ledger.promises
   }
   claim every method except [set_levers, pass_night] { @levers == old @levers }
@@ -238,6 +245,16 @@ pub fn Reign.beg_release(edit self, number: Int) {
   if not @has_favor(pledge.holder.village) { fail Refusal.favor_spent }
   @ledger.release(number)
   @loyalties.shift(pledge.holder.village, reckoning(pledge, :released))
+}
+
+pub fn Reign.can_beg_grace(self, number: Int) -> Bool {
+  @phase == :morning and @ledger.can_grant_grace(number, horizon(@day))
+}
+
+pub fn Reign.beg_grace(edit self, number: Int) {
+  if not @can_beg_grace(number) { fail Refusal.no_grace }
+  @ledger.grant_grace(number)
+  @loyalties.shift(@ledger.promises[number - 1].village(), -grace_cost)
 }
 
 pub fn Reign.clashes_today(self) -> List<Clash> {

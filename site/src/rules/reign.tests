@@ -1,3 +1,6 @@
+import ./promise { Status }
+import ./terms { Timing }
+
 fn grant_next(edit reign: Reign) {
   petition = copy reign.audience[0]
   reign.seal(petition, petition.ask)
@@ -99,4 +102,74 @@ pub fn staged(day: Day, cloud: Cloud, coal: Int, asks: [Terms]) -> Reign {
   audience =
     List.filled_by(asks.size, id => Petition { id, person: :hob, ask: asks[id], speech: "" })
   Reign { ..reign, audience, clouds: by_bay(_ => cloud), coal }
+}
+
+test "a day's grace costs 3, is given once, and leaves the rest of the reign alone" {
+  before = promised_both()
+  var reign = copy before
+  reign.beg_grace(1)
+  expect reign.beg_grace(each(0, 1, 3)) fails Refusal.no_grace
+  expect reign.ledger.promises.map(promise => promise.deadline()) == [4, 3]
+  expect reign.ledger.promises[0].pledge == before.ledger.promises[0].pledge
+  expect reign.loyalties.levels == [35, 35, 38, 41, 35, 35]
+  expect Reign { ..reign, ledger: before.ledger, loyalties: before.loyalties } == before
+}
+
+test "with grace, the old day still keeps a promise that's due by a day, but not one that's due on it" {
+  (timing, done_on, status) = each(
+    (Timing.by_day, 1, Status.ended(:kept, 1)),
+    (Timing.by_day, 2, Status.ended(:kept, 2)),
+    (Timing.on_day, 1, Status.ended(:broken, 2)),
+    (Timing.on_day, 2, Status.ended(:kept, 2)),
+  )
+  var reign = staged(1, 0, 6, [Terms { deed: :open_vent, timing, deadline: 1 }])
+  grant_next(edit reign)
+  reign.beg_grace(1)
+  for day in 1..=2 {
+    reign.set_levers(:middle, Levers { is_open: day == done_on })
+    skip_day(edit reign)
+  }
+
+  expect reign.ledger.promises[0].status == status
+}
+
+test "grace crosses into the next season, but never leaves the almanac" {
+  (made_on, deadline, first_offered) =
+    each((1, 6, 1), (1, 12, 7), (7, 18, 13), (13, 23, 13), (13, 24, 25))
+  var reign = staged(made_on, 0, 6, [
+    Terms { deed: :open_vent, timing: each(Timing.on_day, :by_day), deadline },
+  ])
+  grant_next(edit reign)
+  loop {
+    expect reign.can_beg_grace(1) == (reign.day >= first_offered)
+    if reign.day == deadline { break }
+    reign.loyalties = Loyalties {}
+    skip_day(edit reign)
+  }
+
+  if deadline == 24 {
+    expect reign.beg_grace(1) fails Refusal.no_grace
+  } else {
+    reign.beg_grace(1)
+    expect reign.ledger.promises[0].deadline() == deadline + 1
+  }
+}
+
+test "a village grants grace after its release is spent, and with its last loyalty" {
+  rain = Terms { deed: :rain, timing: :by_day, deadline: 3 }
+  var reign = staged(1, 0, 6, [rain, rain])
+  for _ in 0..2 { grant_next(edit reign) }
+  reign.beg_release(1)
+  expect reign.beg_grace(1) fails Refusal.no_grace
+  reign.loyalties = Loyalties { levels: [2; 6] }
+  reign.beg_grace(2)
+  expect reign.loyalties.levels == [2, 2, 0, 2, 2, 2]
+}
+
+test "a save is refused if its grace runs past the end of the year" {
+  deadline = each(23, 24)
+  var reign = staged(19, 0, 6, [Terms { deed: :snow, timing: :on_day, deadline }])
+  grant_next(edit reign)
+  saved = json.encode(reign).replace(`"has_grace":false`, `"has_grace":true`)
+  expect (json.try_decode<Reign>(saved) is none) == (deadline == 24)
 }
