@@ -25,7 +25,7 @@ type Mornings = Map<ByBay<Cloud>, Int>
 
 // Looks as far as this promise's deadline, by every way that doesn't break it sooner.
 pub fn Foresight.new(reign: Reign, promise: Promise) -> Foresight {
-  deadline = promise.pledge.terms.deadline
+  deadline = promise.deadline()
   var chances = List<Chance>(), mornings = Mornings()
   mornings[reign.clouds] = reign.coal
   for day in reign.day..=deadline {
@@ -78,7 +78,7 @@ pub fn Foresight.first_binding_day(self, promise: Promise) -> Day? {
   if not promise.is_open() { return none }
 
   met_on = try @first_day_set_off(promise)
-  if met_on < promise.pledge.terms.deadline { met_on + 1 } else { none }
+  if met_on < promise.deadline() { met_on + 1 } else { none }
 }
 
 // Returns the promise that this one hangs on, which has to be older.
@@ -110,18 +110,18 @@ fn Foresight.first_day_broken(self, promise: Promise) -> Day? {
 
 // A furnace is sure to be cold by a day if there isn't the coal to light it until then.
 fn Foresight.keeps_itself(self, promise: Promise) -> Bool {
-  Terms { deed: :cold_furnace, timing: :by_day, deadline, .. } =
+  Terms { deed: :cold_furnace, timing: :by_day, .. } =
     promise.pledge.terms else return false
-  promise.status == :active and min(deadline, end_of_season(@today)) - @today + 1 > @coal
+  promise.status == :active and min(promise.deadline(), end_of_season(@today)) - @today + 1 > @coal
 }
 
 pub fn Foresight.first_day_kept(self, promise: Promise) -> Day? {
   terms = promise.pledge.terms
   binds_on = try @first_binding_day(promise)
-  first = if terms.timing == :by_day { binds_on } else { terms.deadline }
+  first = if terms.timing == :by_day { binds_on } else { promise.deadline() }
   @chances.first_where(chance => {
     chance.bay == promise.bay()
-      and first <= chance.day <= terms.deadline
+      and first <= chance.day <= promise.deadline()
       and terms.deed.is_done(chance.levers, chance.weather)
   })?.day
 }

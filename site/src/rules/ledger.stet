@@ -68,7 +68,7 @@ pub fn Ledger.earliest_deadline(self, terms: Terms) -> Int? {
 
   timing = parent.pledge.terms.timing
   can_come_early = if condition is :kept(_) { timing == :by_day } else { timing == :daily }
-  if not can_come_early { return parent.pledge.terms.deadline + 1 }
+  if not can_come_early { return parent.deadline() + 1 }
   if parent.status == :waiting { today + 2 } else { today + 1 }
 }
 
@@ -93,9 +93,7 @@ pub fn Ledger.make(edit self, take pledge: Pledge) {
   claim every named in old @promises {
     is_named =
       terms.condition == some(:kept(named.number)) or terms.condition == some(:broken(named.number))
-    if is_named
-        and named.status is :waiting | :active
-        and terms.deadline > named.pledge.terms.deadline {
+    if is_named and named.status is :waiting | :active and terms.deadline > due_day(named) {
       succeeds
     }
   }

@@ -61,3 +61,14 @@ test "closing the ledger breaks what's active, and drops what's waiting" {
   expect statuses(ledger)[..3]
     == [Status.ended(:kept, 2), :ended(:broken, 3), :ended(:never_triggered, 3)]
 }
+
+// Returns this ledger with each graced promise rewritten, as if it had named its new day at first.
+pub fn without_grace(ledger: Ledger) -> Ledger {
+  promises = ledger.promises.map(promise => {
+    if not promise.has_grace { return promise }
+    terms = Terms { ..promise.pledge.terms, deadline: promise.pledge.terms.deadline + 1 }
+    Promise { ..promise, pledge: Pledge { ..promise.pledge, terms }, has_grace: false }
+  })
+
+  Ledger { ..ledger, promises }
+}

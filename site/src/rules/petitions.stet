@@ -61,7 +61,7 @@ fn ask_for(plea: Plea, today: Day, ledger: Ledger, edit rng: Rng) -> Terms {
   parent = rng.choice(rivals(plea, today, ledger)) else return ask
   Terms {
     ..ask,
-    deadline: min(parent.pledge.terms.deadline + rng.between(1, 3), latest_day(plea, today)),
+    deadline: min(parent.deadline() + rng.between(1, 3), latest_day(plea, today)),
     condition: if plea.motive == :envious { :kept(parent.number) } else { :broken(parent.number) },
   }
 }
@@ -77,7 +77,7 @@ fn rivals(plea: Plea, today: Day, ledger: Ledger) -> List<Promise> {
   ledger.promises.filter(promise => {
     promise.is_open()
       and promise.village() != plea.person.village
-      and promise.pledge.terms.deadline < latest_day(plea, today)
+      and promise.deadline() < latest_day(plea, today)
   })
 }
 
@@ -95,10 +95,10 @@ fn deadline_for(plea: Plea, today: Day, ledger: Ledger, edit rng: Rng) -> Day {
   nearby = ledger.promises.filter(promise => {
     promise.is_open()
       and promise.bay() == plea.person.village.bay
-      and today + 1 < promise.pledge.terms.deadline <= latest_day(plea, today)
+      and today + 1 < promise.deadline() <= latest_day(plea, today)
   })
 
-  if rng.chance(0.5) and rng.choice(nearby) is some(other) { return other.pledge.terms.deadline }
+  if rng.chance(0.5) and rng.choice(nearby) is some(other) { return other.deadline() }
   min(today + rng.between(2, 5), latest_day(plea, today))
 }
 

@@ -1,3 +1,4 @@
+import ./ledger { without_grace }
 import ./promise { Status }
 import ./terms { Timing }
 
@@ -172,4 +173,8 @@ test "a save is refused if its grace runs past the end of the year" {
   grant_next(edit reign)
   saved = json.encode(reign).replace(`"has_grace":false`, `"has_grace":true`)
   expect (json.try_decode<Reign>(saved) is none) == (deadline == 24)
+}
+
+pub fn as_if_promised_later(reign: Reign) -> Reign {
+  Reign { ..reign, ledger: without_grace(reign.ledger) }
 }
