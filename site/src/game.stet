@@ -12,6 +12,7 @@ import ./rules/petitions { Petition }
 import ./rules/promise { Promise }
 import ./rules/reign { Refusal, Reign }
 import ./rules/terms { Terms }
+import ./rules/wording { quoted }
 
 // Everyone's first reign has the same almanac. Later ones are drawn at random.
 fn first_reign() -> Reign { Reign(1) }
@@ -76,7 +77,7 @@ pub action beg_release(promise: Promise) {
   cost = -reckoning(promise.pledge, :released)
   is_sure = await dialog.confirm(
     "Beg {promise.pledge.holder.full_name} to release you?",
-    detail: "“{promise.pledge.words}”\n\nIt costs {cost} loyalty, and {village} will do it only once in your reign.",
+    detail: "{quoted(promise)}\n\nIt costs {cost} loyalty, and {village} will do it only once in your reign.",
     accept: "Beg release",
     decline: "Stand by it",
   )

@@ -7,7 +7,7 @@ import ./hall { opposite }
 import ./ledger { Ledger }
 import ./promise { Played, Promise }
 import ./reign { Reign }
-import ./wording { cited }
+import ./wording { cited, quoted }
 
 pub table Prospect | title: Str {
   kept             | "Will be kept"
@@ -101,7 +101,7 @@ pub spec fn is_about_to_break(promise: Promise, reign: Reign) -> Bool {
 }
 
 pub fn breach(promise: Promise) -> Text {
-  "You’ll break No. {promise.number}: “{promise.pledge.words}”"
+  "You’ll break No. {promise.number}: {quoted(promise)}"
 }
 
 // Returns all that's worth stopping the steward for, with a warning of each clash first.

@@ -3,6 +3,7 @@ import ./calendar { Season, date, season_of }
 import ./hall { Village }
 import ./promise { Ending, Promise }
 import ./reign { Fate, Reign }
+import ./wording { quoted }
 
 pub fn tally(reign: Reign, ending: Ending) -> Int {
   claim result
@@ -86,9 +87,7 @@ pub fn as_text(reign: Reign, fate: Fate) -> Text {
 
   for promise in reign.ledger.promises {
     :ended(how, day) = promise.status else continue
-    lines.push(
-      "\nNo. {promise.number}, to {promise.pledge.holder.full_name}: “{promise.pledge.words}”"
-    )
+    lines.push("\nNo. {promise.number}, to {promise.pledge.holder.full_name}: {quoted(promise)}")
     lines.push("{how.title}, {date(day)}.")
   }
 

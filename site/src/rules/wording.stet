@@ -2,6 +2,7 @@
 import ./calendar { date }
 import ./hall { Village }
 import ./ledger { Ledger }
+import ./promise { Promise }
 import ./terms { Condition, Deed, Terms, Timing }
 
 table deed_phrase(deed: Deed, village: Village) -> Text {
@@ -34,6 +35,18 @@ fn promise_phrase(number: Int, ledger: Ledger) -> Text {
 pub fn cited(number: Int, ledger: Ledger) -> Text {
   promise = ledger.find(number) else return "No. {number}"
   "No. {number} ({promise.pledge.holder.full_name})"
+}
+
+// A promise's words never change, so this has to go beside them wherever they're shown.
+pub fn grace_note(promise: Promise) -> Text? {
+  if not promise.has_grace { return none }
+  "With a day’s grace, due {promise.pledge.terms.timing.phrase} the {date(promise.deadline())}."
+}
+
+// Returns a promise's words in quotation marks, and then its new day if it has had grace.
+pub fn quoted(promise: Promise) -> Text {
+  note = grace_note(promise) else return "“{promise.pledge.words}”"
+  "“{promise.pledge.words}” {note}"
 }
 
 table after_condition(timing: Timing) -> Str {

@@ -4,6 +4,7 @@ import extra/data_table
 import ../game
 import ../rules/promise { Promise }
 import ./desk { ReleaseButton }
+import ./quotes { GraceNote }
 
 data Line { number: Int, holder: Text, village: Text, words: Text, standing: Text }
 pub Line is fields.Fields
@@ -49,7 +50,7 @@ pub view LedgerTable() {
         promise = game.reign.ledger.find(line.number) else return
         match field {
           "holder" => <div>{line.holder} " " <small class="muted">{line.village}</small></div>
-          "words" => <q>{line.words}</q>
+          "words" => <div><q>{line.words}</q><GraceNote promise={promise}/></div>
           "standing" => <div class="outcome">
             <b class="verdict is-{promise.ending()?.name else line.standing.lower_ascii()}">
               {line.standing}

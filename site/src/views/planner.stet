@@ -5,6 +5,7 @@ import ../rules/almanac { Leaf, days_ahead }
 import ../rules/calendar { date, day_of_season, ordinal, season_of }
 import ../rules/hall { Bay }
 import ../rules/promise { Promise }
+import ../rules/wording { quoted }
 import ../scene/villages { livery }
 import ./outcomes { Jottings, Outcomes }
 import ./outlook { Skyline }
@@ -101,7 +102,7 @@ view DayColumn(leaf: Leaf) {
 
 view Mark(promise: Promise) {
   live terms = promise.pledge.terms
-  live note = "No. {promise.number}: “{promise.pledge.words}”"
+  live note = "No. {promise.number}: {quoted(promise)}"
 
   <span
     class="mark"

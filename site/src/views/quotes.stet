@@ -1,12 +1,18 @@
 import ../game
 import ../rules/promise { Promise }
 import ../rules/remarks { mood_of, remark_on }
+import ../rules/wording { grace_note }
 import ../scene/portrait { Portrait }
 
 pub view Quote(promise: Promise) {
   live remark = remark_on(promise, game.reign.ledger)
 
   <p class="remark">"{@remark.lead} " <q>{@remark.quotation}</q> " {@remark.comment}"</p>
+  <GraceNote promise={promise}/>
+}
+
+pub view GraceNote(promise: Promise) {
+  if grace_note(promise) is some(note) { <p class="grace">{note}</p> }
 }
 
 // A promise in its holder's mouth, with whatever the clerk adds below that.

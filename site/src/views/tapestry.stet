@@ -3,6 +3,7 @@ import icons { Icon }
 import ../game
 import ../rules/calendar { Season, season_length }
 import ../rules/weave { Band, Thread, weave }
+import ../rules/wording { quoted }
 import ./symbols { sky_icon }
 
 const margin = 64
@@ -83,7 +84,7 @@ view Strand(thread: Thread) {
   <g
     class="strand strand-{number} is-{thread.ending.name}"
     transform="translate(0 {y_of(thread.lane)})"
-    data-tip="{thread.ending.title}: “{thread.promise.pledge.words}”"
+    data-tip="{thread.ending.title}: {quoted(thread.promise)}"
   >
     <line class="slack" x1={made} x2={bound}/>
     <line class="taut" x1={bound} x2={ended}/>

@@ -1,0 +1,43 @@
+import test_tabs { css }
+import ../playing { play_day, resume, wedding_morning }
+import ../rules/stewards { govern }
+
+with test_tabs
+
+const words = "I will bring rain to Trencher by the 3rd of Spring."
+const note = "With a day’s grace, due by the 4th of Spring."
+
+test "wherever a graced promise is shown, it has its very words and its new day" {
+  var reign = wedding_morning()
+  reign.beg_grace(1)
+  tab = resume(reign)
+  for place in [".ledger", ".desk"] {
+    expect tab.texts(css("{place} q"))[0] == words and tab.texts(css("{place} .grace")) == [note]
+  }
+
+  expect tab.attribute(css(".day-4 .mark"), "data-tip") == "No. 1: “{words}” {note}"
+  expect tab.name_of(css(".day-4 .mark")) == "No. 1: “{words}” {note}"
+  tab.click("Beg release from No. 1")
+  expect tab.has_text(css("dialog"), "“{words}” {note}")
+  tab.click("Stand by it")
+
+  play_day(tab)
+  tab.click("Next morning")
+  tab.click("Play the day")
+  expect tab.has_text(css("dialog"), "You’ll break No. 1: “{words}” {note}")
+  tab.click("Play it anyway")
+  expect tab.texts(css(".report q")) == [words] and tab.texts(css(".report .grace")) == [note]
+
+  for button in ["Next morning", "Abdicate", "Give them up", "Keep a copy"] { tab.click(button) }
+  expect tab.texts(css(".entries q"))[0] == words and tab.texts(css(".entries .grace")) == [note]
+  expect tab.attribute(css(".strand-1"), "data-tip") == "Broken: “{words}” {note}"
+  expect tab.downloads()[0].text().contains("“{words}” {note}\nBroken, 4th of Spring.")
+}
+
+test "a petitioner who comes back has the new day under the old words" {
+  var reign = govern(1, :careful, until_day: 13)
+  reign.beg_grace(12)
+  tab = resume(reign)
+  expect tab.has_text(css(".memory q"), "before the 3rd of Autumn")
+  expect tab.texts(css(".memory .grace")) == ["With a day’s grace, due by the 4th of Autumn."]
+}
