@@ -2,9 +2,9 @@
 import storage
 import widgets/dialog
 import widgets/toasts
-import ./rules/bargain { reckoning }
+import ./rules/bargain { grace_cost, reckoning }
 import ./rules/briefing { concerns }
-import ./rules/calendar { Day }
+import ./rules/calendar { Day, date }
 import ./rules/clerk { Clash }
 import ./rules/forecast { Forecast }
 import ./rules/hall { Bay, Levers }
@@ -83,6 +83,23 @@ pub action beg_release(promise: Promise) {
   )
   if is_sure { attempt_as_seen(seen, it => it.beg_release(promise.number)) }
 }
+
+pub action beg_grace(promise: Promise) {
+  skip if running
+
+  seen = copy @reign
+  village = promise.village().title
+  due = "{promise.pledge.terms.timing.phrase} the {date(promise.deadline() + 1)}"
+  is_sure = await dialog.confirm(
+    "Beg {promise.pledge.holder.full_name} for a day’s grace?",
+    detail: "{quoted(promise)}\n\nIt costs {grace_cost} loyalty in {village}, and makes this due {due}. A promise can have grace only once.",
+    accept: "Beg a day’s grace",
+    decline: "Stand by it",
+  )
+  if is_sure { commit_grace(seen, promise.number) }
+}
+
+fn commit_grace(seen: Reign, number: Int) { attempt_as_seen(seen, it => it.beg_grace(number)) }
 
 pub fn pass_night() { attempt(it => it.pass_night()) }
 

@@ -49,11 +49,26 @@ pub view Desk() {
 view AgendaItem(item: Item) {
   <Testimony promise={item.promise}>
     <b class="verdict is-{item.prospect.name}">{item.prospect.title}</b>
-    if item.prospect == :broken { <ReleaseButton promise={item.promise}/> }
+    if item.prospect == :broken {
+      <GraceButton promise={item.promise}/>
+      <ReleaseButton promise={item.promise}/>
+    }
     if item.prospect is :broken | :not_yet and item.promise.pledge.terms.deed.is_weather {
       <span class="recipe muted">{recipe(item.promise.pledge.terms.deed)}</span>
     }
   </Testimony>
+}
+
+pub view GraceButton(promise: Promise) {
+  if game.reign.can_beg_grace(promise.number) {
+    <button
+      class="small"
+      aria-label="Beg a day’s grace for No. {promise.number}"
+      on.click={game.beg_grace(promise)}
+    >
+      "Beg a day’s grace"
+    </button>
+  }
 }
 
 pub view ReleaseButton(promise: Promise) {

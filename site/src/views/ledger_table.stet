@@ -3,7 +3,7 @@ import fields
 import extra/data_table
 import ../game
 import ../rules/promise { Promise }
-import ./desk { ReleaseButton }
+import ./desk { GraceButton, ReleaseButton }
 import ./quotes { GraceNote }
 
 data Line { number: Int, holder: Text, village: Text, words: Text, standing: Text }
@@ -55,6 +55,7 @@ pub view LedgerTable() {
             <b class="verdict is-{promise.ending()?.name else line.standing.lower_ascii()}">
               {line.standing}
             </b>
+            <GraceButton promise={promise}/>
             <ReleaseButton promise={promise}/>
           </div>
           else => "{line.number}"

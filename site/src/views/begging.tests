@@ -1,0 +1,203 @@
+// Begging a day's grace, from the ledger and from the clerk's desk.
+import test_tabs { BrowserTab, css, open_tab }
+import ../playing {
+  assemble, loyalties, pencil, pencilled, play_day, play_on, predictions, promise, promised_both,
+  resume,
+}
+import ../rules/reign { staged }
+import ../rules/terms { Terms }
+
+with test_tabs
+
+const offers = css(`button[aria-label^="Beg a day"]`)
+const yes = css("dialog button", text: "Beg a day’s grace")
+
+fn beg_grace(tab: BrowserTab, number: Int) {
+  tab.click("Beg a day’s grace for No. {number}")
+  tab.click(yes)
+}
+
+test "grace is asked about first, lasts through a reload, and gives the cloud its day" {
+  set_time_limit(120s)
+  tab = open_tab("/")
+  promise(tab, "Rain", "By", "2nd of Spring")
+  saved = tab.stored(:local, "reign")
+  tab.click("Beg a day’s grace for No. 1")
+  expect tab.has_text(
+    css("dialog"),
+    "It costs 3 loyalty in Trencher, and makes this due by the 3rd of Spring.",
+  )
+  if each(true, false) { tab.click("Stand by it") } else { tab.press("escape") }
+  expect tab.stored(:local, "reign") == saved and loyalties(tab) == "35 35 41 35 35 35"
+  expect predictions(tab) == ["No. 1 (Hob Saltcellar) would be broken on the 2nd of Spring."]
+
+  beg_grace(tab, 1)
+  for _ in 0..2 {
+    expect loyalties(tab) == "35 35 38 35 35 35" and tab.count(offers) == 0
+    expect tab.texts(css(".day-3 .mark")) == ["1"] and tab.count(css(".mark")) == 1
+    expect predictions(tab) == ["No. 1 (Hob Saltcellar) would be broken on the 3rd of Spring."]
+    tab.reload()
+  }
+
+  pencil(tab, "3rd of Spring", ["Middle vent"])
+  expect predictions(tab) == ["No. 1 (Hob Saltcellar) would be kept on the 3rd of Spring."]
+  play_on(tab, 2)
+  expect tab.texts(css(".ledger .verdict")) == ["Active"]
+  play_day(tab)
+  expect tab.texts(css(".report .verdict")) == ["Kept +2"] and tab.texts(css(".loyalty"))[2] == "40"
+}
+
+test "the pencilling stays on the old day, which no longer keeps a promise that was due on it" {
+  tab = open_tab("/")
+  promise(tab, "Rain", "On", "3rd of Spring")
+  pencil(tab, "3rd of Spring", ["Middle vent"])
+  beg_grace(tab, 1)
+  expect pencilled(tab, "3rd of Spring") == ["Middle vent"]
+  expect tab.texts(css(".grace")) == ["With a day’s grace, due on the 4th of Spring."]
+  expect predictions(tab) == ["No. 1 (Hob Saltcellar) would be broken on the 4th of Spring."]
+  tab.click("Rub out the plan")
+  pencil(tab, "4th of Spring", ["Middle vent"])
+  expect predictions(tab) == ["No. 1 (Hob Saltcellar) would be kept on the 4th of Spring."]
+}
+
+test "the desk offers grace just when a promise will be broken, and breaking it later costs the same" {
+  tab = open_tab("/")
+  on_desk = css(".desk button", text: "Beg a day’s grace")
+  promise(tab, "Rain", "By", "3rd of Spring")
+  expect tab.texts(css(".desk .verdict")) == ["Not done yet"] and tab.count(on_desk) == 0
+  play_on(tab, 2)
+  tab.click("Middle vent")
+  expect tab.texts(css(".desk .verdict")) == ["Will be kept"] and tab.count(on_desk) == 0
+  tab.click("Middle vent")
+  expect tab.texts(css(".desk .verdict")) == ["Will be broken"]
+
+  tab.click(on_desk)
+  tab.click(yes)
+  expect tab.texts(css(".desk .verdict")) == ["Not done yet"]
+  play_on(tab, 1)
+  expect tab.texts(css(".desk .verdict")) == ["Will be broken"] and tab.count(offers) == 0
+  play_day(tab)
+  expect tab.texts(css(".report .verdict")) == ["Broken −15"]
+    and tab.texts(css(".loyalty"))[2] == "23"
+}
+
+test "a graced promise can still be released, at the same cost" {
+  tab = open_tab("/")
+  promise(tab, "Rain", "By", "3rd of Spring")
+  beg_grace(tab, 1)
+  tab.click("Beg release from No. 1")
+  expect tab.has_text(css("dialog"), "It costs 8 loyalty")
+  tab.click(css("dialog button", text: "Beg release"))
+  expect loyalties(tab) == "35 35 30 35 35 35"
+  tab.click("Abdicate")
+  tab.click("Give them up")
+  expect tab.texts(css(".entries .verdict")) == ["Released"]
+  expect tab.texts(css(".entries small")) == ["1st of Spring"]
+}
+
+test "no grace is offered for every day, for a promise that's waiting, or in the evening" {
+  tab = open_tab("/")
+  promise(tab, "Rain", "Every day through", "3rd of Spring")
+  tab.type("Condition", "If rain falls on Banister")
+  promise(tab, "Dry weather", "On", "3rd of Spring")
+  expect tab.count(offers) == 0
+  tab.click("West vent")
+  play_day(tab)
+  expect tab.count(offers) == 0
+
+  tab.click("Next morning")
+  expect tab.count(offers) == 1 and tab.texts(css(".loyalty"))[3] == "37"
+  beg_grace(tab, 2)
+  expect tab.texts(css(".loyalty"))[3] == "34"
+  expect predictions(tab) == ["No. 2 (Wren Trestle) would be kept on the 4th of Spring."]
+}
+
+test "grace at a season's end is offered only once the next season is in the almanac" {
+  (today, deadline, new_day) = each(
+    (1, 6, some("1st of Summer")),
+    (6, 12, none),
+    (7, 12, some("1st of Autumn")),
+    (22, 24, none),
+  )
+  terms = Terms { deed: :open_vent, timing: :on_day, deadline }
+  var reign = staged(today, 0, 6, [terms])
+  reign.seal(copy reign.audience[0], terms)
+  tab = resume(reign)
+  expect tab.count(offers) == Int(new_day is not none)
+  day = new_day else return
+  beg_grace(tab, 1)
+  expect tab.texts(css(".grace")) == ["With a day’s grace, due on the {day}."]
+  expect tab.texts(css(".day-{deadline + 1} .mark")) == ["1"]
+}
+
+test "a draft that hangs on a promise has to allow for its grace" {
+  tab = open_tab("/")
+  promise(tab, "Rain", "On", "2nd of Spring")
+  tab.type("Condition", "If I break my word to Hob Saltcellar (No. 1)")
+  assemble(tab, "Dry weather", "On", "3rd of Spring")
+  expect tab.is_enabled("Seal the promise")
+  beg_grace(tab, 1)
+  expect tab.is_visible("That condition can’t come true in time. Choose a later deadline.")
+  tab.click("4th of Spring")
+  expect tab.has_text(css(".under-plan"), "would be set off on the 3rd of Spring")
+}
+
+test "two tabs that both say yes to one grace pay for it once" {
+  (tab, other) = (promised_both(), open_tab("/"))
+  tab.click("Beg a day’s grace for No. 2")
+  beg_grace(other, 2)
+  tab.click(yes)
+  expect tab.is_visible("That moment has passed, Steward.")
+  expect loyalties(tab) == "35 35 41 38 35 35"
+  expect tab.texts(css(".day-3 .mark")) == ["1"] and tab.texts(css(".day-4 .mark")) == ["2"]
+}
+
+const blank_day: Text = [
+  `{"west":{"is_open":false,"is_lit":false},"middle":{"is_open":false,"is_lit":false},`,
+  `"east":{"is_open":false,"is_lit":false}},`,
+].join("")
+
+// The game wrote this before it had grace.
+const graceless_save: Text = [
+  `{"seed":1,"day":2,"phase":"morning","ledger":{"promises":[{"number":1,"made_on":1,`,
+  `"pledge":{"holder":"hob","terms":{"deed":"rain","timing":"by_day","deadline":3},`,
+  `"words":"I will bring rain to Trencher by the 3rd of Spring.","worth":6,"is_hedged":false},`,
+  `"status":"active"}],"days_played":1},"audience":[{"id":2,"person":"gammer",`,
+  `"ask":{"deed":"warmth","timing":"by_day","deadline":6,"condition":{"broken":1}},`,
+  `"speech":"I’ve outlived eleven stewards by the crack of that door, and my knees remember each one. I’ve a wager that you’ll fail Hob Saltcellar. If you do, make it up to me."},`,
+  `{"id":3,"person":"tansy","ask":{"deed":"warmth","timing":"on_day","deadline":5},`,
+  `"speech":"The bees won’t get up. I’ve tried singing. I’ve tried being disappointed in them."}],`,
+  `"clouds":{"west":4,"middle":2,"east":2},"levers":`,
+  blank_day.repeat(1),
+  `"coal":6,"loyalties":{"levels":[35,35,41,32,35,35]},"refusals":1,"plan":{"days":[`,
+  blank_day.repeat(3),
+  `{"west":{"is_open":false,"is_lit":false},"middle":{"is_open":true,"is_lit":false},`,
+  `"east":{"is_open":false,"is_lit":false}},`,
+  blank_day.repeat(2),
+  `{"west":{"is_open":false,"is_lit":false},"middle":{"is_open":false,"is_lit":false},`,
+  `"east":{"is_open":false,"is_lit":true}},`,
+  blank_day.repeat(16),
+  `{"west":{"is_open":false,"is_lit":false},"middle":{"is_open":false,"is_lit":false},`,
+  `"east":{"is_open":false,"is_lit":false}}]},"diary":[{"played":{"day":1,"clouds":{"west":3,`,
+  `"middle":1,"east":1},"levers":{"west":{"is_open":false,"is_lit":false},`,
+  `"middle":{"is_open":false,"is_lit":false},"east":{"is_open":false,"is_lit":false}}},`,
+  `"before":{"levels":[35,35,41,35,35,35]},"after":{"levels":[35,35,41,32,35,35]},"unheard":1,`,
+  `"tithe":0}]}`,
+].join("")
+
+test "a save from before there was grace opens as it was left, and grace can be begged in it" {
+  tab = open_tab("/")
+  tab.store(:local, "reign", graceless_save)
+  tab.reload()
+  expect tab.texts(css(".ledger q")) == ["I will bring rain to Trencher by the 3rd of Spring."]
+  expect tab.texts(css(".day-3 .mark")) == ["1"] and tab.count(css(".grace")) == 0
+  expect loyalties(tab) == "35 35 41 32 35 35"
+  expect pencilled(tab, "4th of Spring") == ["Middle vent"]
+  expect pencilled(tab, "1st of Summer") == ["East furnace"]
+
+  beg_grace(tab, 1)
+  expect tab.stored(:local, "reign")
+    == graceless_save
+      .replace(`"status":"active"`, `"status":"active","has_grace":true`)
+      .replace(`"loyalties":{"levels":[35,35,41,`, `"loyalties":{"levels":[35,35,38,`)
+}
