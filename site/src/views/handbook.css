@@ -11,4 +11,5 @@ h2 { font-size: 1.5rem; }
 }
 
 section { display: grid; gap: 0.45rem; align-content: start; }
+.across { grid-column: 1 / -1; }
 h3 { margin-top: 0.7rem; }

@@ -2,7 +2,7 @@
 import icons { Icon }
 import widgets/dialog
 import ../game
-import ../rules/bargain { gossip_cost, refusal_cost }
+import ../rules/bargain { gossip_cost, grace_cost, refusal_cost }
 import ../rules/calendar { Season }
 import ../rules/loyalty { loyalty_per_sack }
 import ../rules/terms { Deed }
@@ -30,7 +30,7 @@ pub view Handbook(on.close) {
       <h2>"The steward’s handbook"</h2>
       <button class="small" on.click={on.close()}>"Close"</button>
     </header>
-    <div class="pages"><WeatherPage/><PromisesPage/><PlanningPage/><ForecastPage/></div>
+    <div class="pages"><WeatherPage/><PromisesPage/><GracePage/><PlanningPage/><ForecastPage/></div>
   </dialog.Dialog>
 }
 
@@ -78,6 +78,23 @@ view PromisesPage() {
   </section>
 }
 
+view GracePage() {
+  <section class="across">
+    <h3 class="rubric">"A day’s grace"</h3>
+    <p>
+      "Any morning, you can beg one more day for an active promise that’s due on or by a day. "
+      "Look in the ledger, or on the clerk’s desk if it’s about to be broken. "
+      "It costs {grace_cost} loyalty in the holder’s village, and doesn’t spend their release. "
+      "Each promise can have it once, if the new day is in the almanac."
+    </p>
+    <p>
+      "Your words are still quoted as you spoke them, but the new day is the one that counts, and the stakes are the same. "
+      "One that’s due on a day can’t be kept on the old one. "
+      "Your pencilling doesn’t move, and nor does a promise that hangs on this one, which may now lapse."
+    </p>
+  </section>
+}
+
 view PlanningPage() {
   <section>
     <h3 class="rubric">"Planning ahead"</h3>
@@ -102,7 +119,7 @@ view ForecastPage() {
     </p>
     <p>
       "The pencilled notes say what would happen, and none of it has yet. A promise that would lapse is one that’s never triggered. "
-      "The forecast comes true if you play the plan, promise and release nothing more, and refuse every petitioner. "
+      "The forecast comes true if you play the plan, beg no more grace, promise and release nothing more, and refuse every petitioner. "
       "It stops on the day when you’d be deposed."
     </p>
   </section>

@@ -59,3 +59,13 @@ test "the handbook explains planning" {
   expect tab.has_text(css("dialog"), "furnaces are lit from West to East while it lasts")
   expect tab.has_text(css("dialog"), "The forecast comes true if you play the plan")
 }
+
+test "the handbook explains grace" {
+  tab = open_tab("/")
+  tab.click("Handbook")
+  expect tab.has_text(css("dialog"), "It costs 3 loyalty in the holder’s village")
+  expect tab.has_text(
+    css("dialog"),
+    "Each promise can have it once, if the new day is in the almanac.",
+  )
+}

@@ -18,7 +18,7 @@ test "with nothing pencilled, the clouds pile up and the tithes come in" {
   expect coal_by_night(tab) == [6, 6, 6, 6, 6, 9, 9, 9, 9, 9, 9, 11]
   expect tab.has_text(
     css(".premise"),
-    "promise and release nothing more, and refuse every petitioner",
+    "beg no more grace, promise and release nothing more, and refuse every petitioner",
   )
 }
 

@@ -27,7 +27,7 @@ pub view Planner() {
         <Icon name={icons.flame}/>". "
         <span class="keys">"Arrow keys move between them. "</span>
         "Each square forecasts the morning’s cloud and the day’s weather, supposing that you play the plan, "
-        "promise and release nothing more, and refuse every petitioner."
+        "beg no more grace, promise and release nothing more, and refuse every petitioner."
         <span class="margin-key">" Under each date are that night’s wind and coal."</span>
       </p>
       <button
