@@ -36,15 +36,15 @@ pub fn jottings(forecast: Forecast, day: Day) -> List<Jotting> {
   var notes = List<Jotting>()
   if forecast.for_day(day) is some(outlook) {
     for Clash { first, second, .. } in outlook.clashes {
-      notes.push(Jotting { words: "{first} & {second} would clash", is_grave: true })
+      notes.push(Jotting { words: "No. {first} & No. {second} would clash", is_grave: true })
     }
   }
 
   for Outcome { number, set_off_on, status } in forecast.outcomes {
-    if set_off_on == day { notes.push(Jotting { words: "{number} would be set off" }) }
+    if set_off_on == day { notes.push(Jotting { words: "No. {number} would be set off" }) }
     if status is :ended(how, ended_on) and ended_on == day {
       end = if how == :never_triggered { "lapse" } else { ending_phrase(how) }
-      notes.push(Jotting { words: "{number} would {end}", is_grave: how == :broken })
+      notes.push(Jotting { words: "No. {number} would {end}", is_grave: how == :broken })
     }
   }
 

@@ -19,7 +19,7 @@ test "a clash and two endings are forecast, and both promises still stand" {
     "No. 2 (Wren Trestle) would be kept on the 3rd of Spring.",
   ]
   expect tab.texts(css(".day-3 .jotting"))
-    == ["1 & 2 would clash", "1 would be broken", "2 would be kept"]
+    == ["No. 1 & No. 2 would clash", "No. 1 would be broken", "No. 2 would be kept"]
   expect tab.count(css(".jotting")) == 3
   expect tab.texts(css(".hall-side .verdict")) == ["Active", "Active"]
   expect tab.texts(css(".clash")) == ["On the 3rd of Spring, {demands}"]
@@ -52,12 +52,12 @@ test "a promise that the plan would set off brings its clash, and the clerk stop
     "No. 1 (Hob Saltcellar) would be kept on the 3rd of Spring.",
     "No. 2 (Wren Trestle) would end as never triggered on the 2nd of Spring.",
   ]
-  expect tab.texts(css(".day-2 .jotting")) == ["2 would lapse"]
+  expect tab.texts(css(".day-2 .jotting")) == ["No. 2 would lapse"]
 
   pencil(tab, "2nd of Spring", ["West vent"])
   expect predictions(tab)[1]
     == "No. 2 (Wren Trestle) would be set off on the 2nd of Spring, and be broken on the 3rd of Spring."
-  expect tab.texts(css(".day-2 .jotting")) == ["2 would be set off"]
+  expect tab.texts(css(".day-2 .jotting")) == ["No. 2 would be set off"]
   expect tab.texts(css(".arriving")) == [wedding_clash] and tab.count(css(".clash")) == 0
 
   play_on(tab, 2)
@@ -74,4 +74,15 @@ test "the revolt is forecast, and the days after it can still be pencilled" {
     == ["Banister would depose you on the 2nd of Winter. The forecast stops there."]
   expect tab.texts(css(".day-20 .jotting")) == ["You would be deposed"]
   expect pencilled(tab, "6th of Winter") == ["West furnace"] and tab.count(css(".jotting")) == 1
+}
+
+test "the notes have a row of their own below the coal, which is headed as promises" {
+  set_time_limit(120s)
+  tab = promised_both()
+  tab.resize(1280, 800)
+  heading = tab.bounding_box(css(".legend span", text: "Promises"))
+  coal = tab.bounding_box(css(".day-3 .sacks"))
+  expect tab.bounding_boxes(css(".jotting")).count(note => {
+    coal.y + coal.height < note.y and heading.y < note.y < heading.y + heading.height
+  }) == 3
 }

@@ -44,6 +44,7 @@ pub view Planner() {
         for bay in Bay.all { <span>{bay.title}</span> }
         <span class="nightly">"Night wind"</span>
         <span class="nightly">"Coal left"</span>
+        <span class="nightly">"Promises"</span>
       </div>
       for leaf in @leaves { <DayColumn leaf={leaf}/> }
     </div>
