@@ -5,7 +5,7 @@ li :global(svg) { flex: none; margin-top: 0.15em; }
 .grave { color: #ff9d8c; }
 
 .jotting {
-  padding: 1px 3px;
+  padding: 1px 2px;
   border: 1px dotted;
   border-radius: 0.5rem;
   font-size: 0.78rem;

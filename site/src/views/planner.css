@@ -22,7 +22,7 @@ button:enabled:hover { border-color: var(--gold); }
 .leaf > .slot { flex-direction: column; align-items: stretch; justify-content: start; padding: 3px; }
 .marks { display: flex; flex-wrap: wrap; gap: 2px; justify-content: center; padding-block: 1px; border-radius: 3px; }
 .clashing .marks { background: repeating-linear-gradient(135deg, #c8423c 0 5px, #7a2426 5px 10px); }
-.jottings:has(*) { padding: 4px 2px; }
+.jottings:not(:empty) { padding: 3px 1px; }
 .wind { color: #b5e0e6; font-style: italic; }
 
 .mark { padding: 0 0.25rem; border: 1.5px solid; border-radius: 1rem; background: currentColor; cursor: help; }
@@ -33,7 +33,7 @@ button:enabled:hover { border-color: var(--gold); }
 @media (width > 50rem) {
   .leaves {
     grid-template: repeat(7, minmax(1.65rem, auto)) / 4.6rem;
-    grid-auto-columns: minmax(3.7rem, 1fr);
+    grid-auto-columns: minmax(3.2rem, 1fr);
     grid-auto-flow: column;
     overflow-x: auto;
     scroll-padding-inline-start: 4.6rem;

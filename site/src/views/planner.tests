@@ -1,5 +1,6 @@
 import test_tabs { css, open_tab }
 import ../playing { assemble, eventful_morning, play_day, promise, resume, wedding_morning }
+import ../rules/stewards { govern }
 
 with test_tabs
 
@@ -42,4 +43,19 @@ test "the wind blows on the night that the almanac gives" {
   play_day(tab)
   tab.click("Next morning")
   expect ["west", "middle", "east"].map(bay => tab.count(css(".drawn-{bay} .puff"))) == [5, 4, 0]
+}
+
+test "all twelve days show without scrolling sideways, and their words fit" {
+  set_time_limit(120s)
+  tab = resume(govern(1, :careful, until_day: 13))
+
+  // The days are narrowest at 801 and at 1121, just before the layout changes.
+  for width in [801, 1060, 1121, 1180, 1250] {
+    tab.resize(width, 800)
+    expect not tab.overflows_horizontally(css(".leaves"))
+    expect not tab.overflows_horizontally(css("html"))
+    (frame, last) = (tab.bounding_box(css(".planner")), tab.bounding_box(css(".day-24")))
+    expect last.x + last.width <= frame.x + frame.width
+    expect tab.bounding_boxes(css(".words, .mark, .jotting")).all(box => box.width < last.width)
+  }
 }
