@@ -41,6 +41,10 @@ claim before game.commit_day(seen, _) {
 claim never uses Reign.play_day except [game.commit_day, briefing.rehearsed]
 claim never uses briefing.rehearsed except [briefing.agenda, briefing.concerns, Forecast.new]
 
+// Grace is begged only after the steward has said yes.
+claim before game.commit_grace(_, _) { dialog.confirm returned true }
+claim never uses Reign.beg_grace except [game.commit_grace]
+
 // A reign is replaced only once it's over, and the steward has agreed to lose its chronicle.
 claim before game.replace_reign(seen) { seen.phase is :over(_) and dialog.confirm returned true }
 claim never uses Reign.new except [game.first_reign, game.replace_reign]

@@ -41,11 +41,9 @@ fn slot(reign: Reign, bay: Bay, day: Day) -> Slot {
 }
 
 spec fn may_be_owed(promise: Promise, bay: Bay, day: Day, reign: Reign) -> Bool {
-  promise.pledge.holder.village.bay == bay
-    and is_owed(promise, day)
-    and match promise.status {
-      :active => true
-      :waiting => day != reign.ledger.days_played + 1
-      :ended(_, _) => false
-    }
+  promise.pledge.holder.village.bay == bay and is_owed(promise, day) and match promise.status {
+    :active => true
+    :waiting => day != reign.ledger.days_played + 1
+    :ended(_, _) => false
+  }
 }

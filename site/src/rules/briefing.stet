@@ -100,9 +100,7 @@ pub spec fn is_about_to_break(promise: Promise, reign: Reign) -> Bool {
   reign.phase == :morning and is_broken_by(promise, as_set)
 }
 
-pub fn breach(promise: Promise) -> Text {
-  "You’ll break No. {promise.number}: {quoted(promise)}"
-}
+pub fn breach(promise: Promise) -> Text { "You’ll break No. {promise.number}: {quoted(promise)}" }
 
 // Returns all that's worth stopping the steward for, with a warning of each clash first.
 pub fn concerns(reign: Reign, clashes: [Clash]) -> List<Text> {

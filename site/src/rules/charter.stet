@@ -145,6 +145,7 @@ pub spec fn is_entered(before: [Promise], now: [Promise], pledge: Pledge, day: I
     and made.pledge == pledge
     and made.made_on == day
     and made.triggered_on is none
+    and not made.has_grace
     and made.status == (if pledge.terms.condition is none { Status.active } else { :waiting })
 }
 
@@ -163,6 +164,29 @@ pub spec fn is_released(before: [Promise], now: [Promise], number: Int, day: Int
   now.size == before.size and 1 <= number <= before.size and every i, promise in before {
     if promise.number == number {
       promise.status is :waiting | :active and is_ended(promise, now[i], :released, day)
+    } else {
+      now[i] == promise
+    }
+  }
+}
+
+// The almanac runs to the end of next season, or of the year.
+spec fn is_in_almanac(day: Int, today: Int) -> Bool {
+  day <= 24 and (day - 1) / 6 <= (today - 1) / 6 + 1
+}
+
+pub spec fn may_have_grace(promise: Promise, today: Int) -> Bool {
+  promise.status == :active
+    and promise.pledge.terms.timing is :on_day | :by_day
+    and not promise.has_grace
+    and is_in_almanac(due_day(promise) + 1, today)
+}
+
+// Whether the promise with this number is due one day later, and nothing else is changed.
+pub spec fn is_graced(before: [Promise], now: [Promise], number: Int) -> Bool {
+  now.size == before.size and 1 <= number <= before.size and every i, promise in before {
+    if promise.number == number {
+      due_day(now[i]) == due_day(promise) + 1 and promise == Promise { ..now[i], has_grace: false }
     } else {
       now[i] == promise
     }

@@ -1,7 +1,7 @@
 // The harm to rule out is a chronicle that lies. The charter speaks of one day at a time, and this
 // file looks back over the whole diary, as a petitioner would. Every new reign is truthful, and
 // every move keeps it so.
-import ./charter { was_done, was_seen }
+import ./charter { due_day, was_done, was_seen }
 import ./promise { Promise }
 import ./reign { Entry, Reign }
 
@@ -17,9 +17,9 @@ pub proof fn the_diary_bears_out_each_ending(reign: Reign, at: Int) {
   claim if promise.status is :ended(:kept | :broken, _) { has_bound(promise) }
 }
 
-// Whether the steward did just what the promise's sentence says.
+// Whether the steward did just what the promise's sentence says, allowing for any grace.
 spec fn was_honored(promise: Promise, diary: [Entry]) -> Bool {
-  (first, deadline) = (first_day(promise), promise.pledge.terms.deadline)
+  (first, deadline) = (first_day(promise), due_day(promise))
   match promise.pledge.terms.timing {
     :on_day => shows_deed(promise, deadline, diary)
     :by_day => any day in first..=deadline { shows_deed(promise, day, diary) }
@@ -58,13 +58,15 @@ pub spec fn is_truthful(reign: Reign) -> Bool {
 // An ending has to fit the diary so far, and also whatever days are still to be added.
 spec fn fits(promise: Promise, diary: [Entry], is_over: Bool) -> Bool {
   terms = promise.pledge.terms
-  has_missed_a_day = any day in first_day(promise)..=min(diary.size, terms.deadline) {
+  has_missed_a_day = any day in first_day(promise)..=min(diary.size, due_day(promise)) {
     not shows_deed(promise, day, diary)
   }
 
   has_failed_early = terms.timing == :daily and has_missed_a_day
   match promise.status {
-    :waiting => promise.made_on <= diary.size + 1 and not did_omen_come(promise, diary)
+    :waiting => not promise.has_grace
+      and promise.made_on <= diary.size + 1
+      and not did_omen_come(promise, diary)
     :active => has_bound(promise)
       and first_day(promise) <= diary.size + 1
       and not was_honored(promise, diary)
@@ -72,7 +74,7 @@ spec fn fits(promise: Promise, diary: [Entry], is_over: Bool) -> Bool {
     :ended(:kept, _) => has_bound(promise) and was_honored(promise, diary)
     :ended(:broken, _) => has_bound(promise)
       and not was_honored(promise, diary)
-      and (is_over or diary.size >= terms.deadline or has_failed_early)
+      and (is_over or diary.size >= due_day(promise) or has_failed_early)
     :ended(:never_triggered, _) => not did_omen_come(promise, diary)
       and (is_over
         or diary.size >= terms.deadline - 1

@@ -110,8 +110,7 @@ fn Foresight.first_day_broken(self, promise: Promise) -> Day? {
 
 // A furnace is sure to be cold by a day if there isn't the coal to light it until then.
 fn Foresight.keeps_itself(self, promise: Promise) -> Bool {
-  Terms { deed: :cold_furnace, timing: :by_day, .. } =
-    promise.pledge.terms else return false
+  Terms { deed: :cold_furnace, timing: :by_day, .. } = promise.pledge.terms else return false
   promise.status == :active and min(promise.deadline(), end_of_season(@today)) - @today + 1 > @coal
 }
 

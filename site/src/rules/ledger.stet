@@ -18,7 +18,7 @@ pub type Ledger {
   claim every i, promise in @promises { promise.number == i + 1 }
   // Every promise comes due: none is still open once its deadline has been played.
   claim every promise in @promises { is_timely(promise, @days_played) }
-  // No promise is lost or reworded, and one that has ended never changes again.
+  // No promise is lost or reworded, no grace is taken back, and one that has ended never changes.
   claim every method {
     @promises.size >= (old @promises).size
       and every i, before in old @promises { is_faithful(before, @promises[i]) }
@@ -38,6 +38,7 @@ spec fn is_timely(promise: Promise, days_played: Int) -> Bool {
 pub spec fn is_faithful(before: Promise, now: Promise) -> Bool {
   now.pledge == before.pledge
     and now.made_on == before.made_on
+    and (if before.has_grace { now.has_grace })
     and (if before.status is :ended(_, _) { now == before })
 }
 

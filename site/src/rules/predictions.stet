@@ -41,7 +41,10 @@ pub fn jottings(forecast: Forecast, day: Day) -> List<Jotting> {
   }
 
   for Outcome { number, set_off_on, status } in forecast.outcomes {
-    if set_off_on == day { notes.push(Jotting { words: "No. {number} would be set off" }) }
+    if set_off_on == day {
+      notes.push(Jotting { words: "No. {number} would be set off" })
+    }
+
     if status is :ended(how, ended_on) and ended_on == day {
       end = if how == :never_triggered { "lapse" } else { ending_phrase(how) }
       notes.push(Jotting { words: "No. {number} would {end}", is_grave: how == :broken })

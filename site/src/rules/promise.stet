@@ -1,6 +1,6 @@
 // The life of one promise. It may wait for its condition, then it's active, and then it ends.
 import ./calendar { Day, last_day, season_of }
-import ./charter { is_owed, was_done, was_seen }
+import ./charter { due_day, is_owed, was_done, was_seen }
 import ./hall { Bay, ByBay, Levers, Setting, Village }
 import ./people { Person }
 import ./terms { Condition, Omen, Terms, needs }
@@ -47,7 +47,11 @@ pub fn Promise.village(self) -> Village { @pledge.holder.village }
 pub fn Promise.bay(self) -> Bay { @village().bay }
 
 // Returns the day that it's due. The one in its terms is only the day that was first named.
-pub fn Promise.deadline(self) -> Day { @pledge.terms.deadline + Int(@has_grace) }
+pub fn Promise.deadline(self) -> Day {
+  claim result == due_day(self)
+
+  @pledge.terms.deadline + Int(@has_grace)
+}
 
 pub fn Promise.is_open(self) -> Bool { @status is :waiting | :active }
 

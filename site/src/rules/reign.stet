@@ -3,7 +3,8 @@ import json { Json }
 import ./bargain { appraise, grace_cost, is_hedged, reckoning, refusal_cost }
 import ./calendar { Day, day_of_season, horizon, last_day, season_length, season_of }
 import ./charter {
-  are_abandoned, are_settled, as_pencilled, in_bay, is_entered, is_released, may_be_released,
+  are_abandoned, are_settled, as_pencilled, due_day, in_bay, is_broken_by, is_entered, is_graced,
+  is_released, may_be_released, may_have_grace,
 }
 import ./clerk { Clash, clashes_on, is_real, misses_none }
 import ./evidence { is_truthful }
@@ -68,6 +69,9 @@ pub type Reign {
   }
   claim every method except [seal, beg_release, beg_grace, play_day, pass_night, abdicate, finish] {
     @ledger.promises == old @ledger.promises
+  }
+  claim every method except [beg_grace] {
+    every i, before in old @ledger.promises { due_day(@ledger.promises[i]) == due_day(before) }
   }
   claim every method except [set_levers, pass_night] { @levers == old @levers }
   claim every method except [pass_night] { @day == old @day and @clouds == old @clouds }
@@ -248,10 +252,35 @@ pub fn Reign.beg_release(edit self, number: Int) {
 }
 
 pub fn Reign.can_beg_grace(self, number: Int) -> Bool {
+  claim result
+    == (@phase == :morning
+      and 1 <= number <= @ledger.promises.size
+      and may_have_grace(@ledger.promises[number - 1], @day))
+
   @phase == :morning and @ledger.can_grant_grace(number, horizon(@day))
 }
 
 pub fn Reign.beg_grace(edit self, number: Int) {
+  claim succeeds == (old self).can_beg_grace(number)
+  claim if succeeds { is_graced(old @ledger.promises, @ledger.promises, number) }
+
+  // It costs loyalty in the holder's village, and nothing else in the reign is touched.
+  claim identical(self, Reign { ..old self, ledger: @ledger, loyalties: @loyalties })
+  claim if succeeds {
+    every i, before in old @loyalties.levels {
+      is_holder = i == Int(@ledger.promises[number - 1].pledge.holder.village)
+      @loyalties.levels[i] == (if is_holder { max(before - 3, 0) } else { before })
+    }
+  }
+
+  // The harm to rule out is paying for nothing. However today is played, it can't break this
+  // promise.
+  claim if succeeds {
+    every played: Played {
+      if played.day == @day { not is_broken_by(@ledger.promises[number - 1], played) }
+    }
+  }
+
   if not @can_beg_grace(number) { fail Refusal.no_grace }
   @ledger.grant_grace(number)
   @loyalties.shift(@ledger.promises[number - 1].village(), -grace_cost)
