@@ -142,8 +142,22 @@ reign, and an older save has none.
 
 **A deadline moves only when you beg it, by one day, and once for each promise.**
 
+- Proved: a promise starts with no grace, no other move changes when it's due, and none takes its
+  grace back. Grace is granted just in the morning, for the promises given above, and adds one day.
+- Proved: no setting of the levers breaks a promise on the day that you beg grace for it.
+- Proved: endings, warnings and the forecast, as above, all go by the new day. So does the choice of
+  which promises to tag on each of the almanac's days.
+- Proved: the page begs grace only after you've said yes.
+- Only tested: that the buttons are offered in the right places and beg for the right promise, the
+  question's words, that the new day is shown wherever the promise is quoted, and that petitioners
+  and the clerk's advice on a draft go by it.
+
 **Begging grace changes no other promise, no other village's loyalty, and no coal, lever or
 pencilling.**
+
+- Proved: it changes only when that promise is due, and the loyalty of its holder's village, which
+  falls by 3 or to nothing. The words and the worth that its prices come from stay as they were.
+- Only tested: that grace is saved, and that older saves open.
 
 ## Where the brief was silent
 
@@ -166,6 +180,8 @@ pencilling.**
   move the day that a waiting petitioner asks for, so the form may want a later one. Petitioners who
   come on later mornings go by the new day.
 - A village with 3 loyalty or less still grants grace, as it does a release, and is left with none.
+- The almanac never needs scrolling sideways. To make room for it the desk narrows, and in a window of
+  1120 pixels or less the page has one column.
 - Loyalty stays between 0 and 100. Everyone's first reign has the same wind and order of pleas, and
   later ones are shuffled. A new reign replaces the last chronicle, so the page asks first.
 
