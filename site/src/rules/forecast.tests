@@ -3,6 +3,7 @@ import random { Rng }
 import ./audit { erratic_stages, pick }
 import ./briefing { concerns }
 import ./hall { Bay, Levers }
+import ./ledger { LedgerError }
 import ./stewards { govern }
 
 // Returns a morning or an evening of an erratic reign, with a plan for the days after it.
@@ -99,10 +100,47 @@ test "a pencilled day gets the same warnings as one that's set by hand" (seed: I
   }
 }
 
+// Returns why an ask can't be sealed, if the promise that it hangs on has been released or put off
+// since the petitioner came.
+fn overtaken(ask: Terms, reign: Reign) -> LedgerError? {
+  parent = reign.ledger.promises[(try ask.condition?.promise_number()) - 1]
+  if parent.status == :ended(:released, reign.day) { return :not_open }
+  terms = parent.pledge.terms
+  if terms.timing == :by_day and ask.condition is some(:kept(_)) { return none }
+  if parent.has_grace and ask.deadline == terms.deadline + 1 { :too_soon } else { none }
+}
+
 test "a drafted promise ends as the form said that it would" (seed: Int) {
-  var rng = random.new(seed), reign = at_dawn(planned(seed))
+  expect_true_drafts(at_dawn(planned(seed)), seed)
+}
+
+test "an ask that a release or a day's grace has overtaken gets no forecast, and is refused" {
+  // On the second morning of some reign, a petitioner wagers on No. 1 with no day to spare.
+  var reign = List
+      .filled_by(100, seed => govern(seed, :glib, until_day: 2))
+      .first_where(
+        morning => morning.audience[0].ask is Terms { deadline: 4, condition: some(:broken(1)), .. }
+      )
+    else panic("nobody does")
+  if each(true, false) { reign.beg_release(1) } else { reign.beg_grace(1) }
+  expect overtaken(reign.audience[0].ask, reign) is not none
+  expect_true_drafts(reign, 0)
+}
+
+fn expect_true_drafts(take reign: Reign, seed: Int) {
+  var rng = random.new(seed)
   for petition in copy reign.audience {
     said = outcome_if_sealed(reign, petition, petition.ask)
+    if overtaken(petition.ask, reign) is some(reason) {
+      expect said is none
+      match reason {
+        :not_open => expect reign.seal(petition, petition.ask) fails LedgerError.not_open
+        :too_soon => expect reign.seal(petition, petition.ask) fails LedgerError.too_soon
+      }
+
+      continue
+    }
+
     reign.seal(petition, petition.ask)
     outcomes = lived_through(reign, edit rng).outcomes
     expect said is some(outcome)
