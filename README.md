@@ -26,6 +26,10 @@ It's written in Stet, whose pages are experimental. This one has been tried only
 `charter.stet` states the rules a second time, and calls none of the game's code. The proofs hold
 the game to it. The two share only their types, and the tables of who lives in which village and bay.
 
+Leaving office is apart from playing a day. If you abdicate or are deposed, every active promise is
+recorded as broken that day, even one that isn't due yet, was only just set off, or has just had
+grace. No question names those promises, and the clerk's warning of a deposal is only tested.
+
 **Petitioners quote your promises exactly as you made them.**
 
 - Proved: sealing stores the drafted sentence along with its terms, no later move changes or drops
@@ -41,9 +45,10 @@ the game to it. The two share only their types, and the tables of who lives in w
 - Proved: playing a day judges each promise by the levers that you set and the morning's cloud, in
   its holder's bay. It breaks exactly those that were active, due and not done. One for *on* a day,
   or *every day through* one, is kept only on that day, and one *by* a day as soon as it's done.
-- Proved: a waiting promise is set off by the day on which its condition comes true, and is judged
-  from the next. Otherwise it lapses on the eve of its deadline, or on the day when the promise that
-  it hangs on ends some other way.
+- Proved: a promise with a condition waits. It's set off on the day when that comes true, and its
+  deed is judged from the next day. Otherwise it lapses, which means that it ends as never triggered.
+  That happens the day before its deadline, or on the day when the promise that it hangs on ends some
+  other way.
 - Proved: leaving office breaks the active promises, and the waiting ones are never triggered. A
   release ends just the promise that's named, and each village grants only one. Nothing else ends a
   promise, and each ending is dated the day that it happened.
@@ -61,13 +66,13 @@ played.**
 - Proved: the clerk finds every such pair for today, both for her desk and for her question. Each
   clash that she lists there has the right day, bay, lever and promises, and no levers could do both
   deeds that day. A pair that's at odds over both levers gets one warning.
-- Proved: a day can't be played without her list. Unless that's empty, the page waits for your yes
-  to a question that holds each warning. That part relies on Stet's experimental model of a page.
-  The compiler checks that nothing else plays a day, apart from her rehearsal on a copy.
-- Proved: her silence is safe. If she finds no clash, one setting of a bay's levers does every deed
-  that's due there and that could be done by itself. That leaves out whether you have the coal.
-- Proved: no day is played that breaks a promise, for want of coal or anything else, until you've
-  said yes to a question that names it.
+- Proved: a day with a clash isn't played until you've said yes to a question whose text has each
+  warning. That relies on Stet's experimental model of a page, and doesn't say that all the text is
+  in view. The compiler checks that there's no other way to play a real day.
+- Proved: if she finds no clash, one setting of a bay's levers does every deed that's due there
+  today and that could be done by itself. That leaves out whether you have the coal.
+- Proved: if a day would break a promise by leaving its deed undone, for want of coal or anything
+  else, it isn't played until you've said yes to a question that names that promise.
 - Only tested: her warnings' words, that the desk and the dialog draw them, and that she posts the
   clashes of later days.
 
@@ -77,18 +82,19 @@ tested, mostly against every way of playing four windless days in one bay. Her s
 guarantee. She supposes an ample tithe, and apart from clashes and the furnaces that are owed, she
 doesn't ask whether one promise spends the cloud or the coal that another needs.
 
-It's also proved that a move that's refused changes nothing, that a petitioner who's answered leaves
-the line, that coal never runs below zero, that only a kept promise is priced at a net gain, and
-that a broken one costs more than a refusal.
-Applying those prices to loyalty is only tested, by an audit of random reigns. The clouds, the
-petitions, saving and what's drawn are only tested too.
+It's also proved that a move that isn't allowed changes nothing, that a petitioner who's answered
+leaves the line, and that coal never runs below zero. So are two things about prices: only a kept
+promise earns more loyalty than it costs, and a broken one costs more than a refusal would have.
+Applying those prices to loyalty is only tested, by an audit of random reigns. The clouds, the tithe,
+the petitions, saving and what's drawn are only tested too.
 
-It's proved that the page begins a new reign only after the last is over and you've said yes. That
-each button makes the right move, and that a yes is dropped if another tab has moved since the
-question, is only tested. A save is checked as it's read, for its numbering, its deadlines, its coal
-and its diary's dates, but its endings aren't checked against the diary. So one that's edited by
-hand can hold a false ending, or other words. One that fails the check gives way to a new reign, with
-a notice and no question.
+As long as the save can be read, it's proved that the page begins a new reign only after the last is
+over and you've said yes. That each button makes the right move, and that a yes is dropped if another
+tab has moved since the question, is only tested.
+
+A save is checked as it's read, for its numbering, its deadlines, its coal and its diary's dates, but
+its endings aren't checked against the diary. So one that's edited by hand can hold a false ending,
+or other words. One that fails the check gives way to a new reign, with a notice and no question.
 
 ## Planning
 
@@ -106,13 +112,13 @@ The form gives the same for a promise that's being drafted.
 
 **The forecast comes true,** if you answer nobody and play the days as planned.
 
-- Proved: take a forecast on any morning or evening, and then only play the days and pass the
-  nights. Each day has the clouds, levers, cold furnaces, clashes and night's coal that it gave, and
-  it has just the days that you get to play, as far as the almanac goes. Each open promise is set
-  off and ends as it said, and you're deposed just if, when and by whom it said.
+- Proved: a forecast that's taken on any morning or evening covers exactly the days that you'll get
+  to play, as far as the almanac goes. Each has the clouds, levers, cold furnaces, clashes and coal
+  that were forecast. Each open promise is set off and ends as forecast. It's also right about
+  whether you're deposed, on which day and by which village.
 - Proved: a morning's vents are as pencilled, and its furnaces are lit from West to East while the
   coal lasts. The clerk finds just those that lacked coal and are still cold.
-- Proved: the outcome that the form is given for a draft is the forecast's once it's sealed.
+- Proved: what's forecast for a draft is still forecast for it once it's sealed.
 - Only tested: that it also comes true if you refuse petitioners to their faces, that every open
   promise ends within it, and that the almanac, the form and the desk word and draw all of this.
 
@@ -144,13 +150,13 @@ reign, and an older save has none.
 
 - Proved: a promise starts with no grace, no other move changes when it's due, and none takes its
   grace back. Grace is granted just in the morning, for the promises given above, and adds one day.
-- Proved: no setting of the levers breaks a promise on the day that you beg grace for it.
+- Proved: on the day that you beg grace for a promise, leaving its deed undone doesn't break it.
 - Proved: endings, warnings and the forecast, as above, all go by the new day. So does the choice of
   which promises to tag on each of the almanac's days.
 - Proved: the page begs grace only after you've said yes.
 - Only tested: that the buttons are offered in the right places and beg for the right promise, the
-  question's words, that the new day is shown wherever the promise is quoted, and that petitioners
-  and the clerk's advice on a draft go by it.
+  question's words, that the new day is shown wherever the promise is quoted, that the almanac draws
+  its tag on that day, and that petitioners and the clerk's advice on a draft go by it.
 
 **Begging grace changes no other promise, no other village's loyalty, and no coal, lever or
 pencilling.**
