@@ -1,6 +1,6 @@
 // Where a question opens, in a window that's too short for it.
 import test_tabs { BrowserTab, css, open_tab }
-import ../playing { play_on, promise }
+import ../playing { play_on, promise, resume, wedding_morning }
 
 with test_tabs
 
@@ -37,4 +37,36 @@ test "on a phone held sideways, the clerk's question opens at her warning of a c
   tab.click("Play the day")
   tab.click("Play it anyway")
   expect tab.is_visible("Next morning")
+}
+
+test "every question opens at its title, scrolls to its end, and takes Enter as a no" {
+  set_time_limit(120s)
+  opener = each(
+    "Play the day",
+    "Beg a day’s grace for No. 2",
+    "Beg release from No. 2",
+    "Abdicate",
+    "Begin a new reign",
+  )
+  var reign = wedding_morning()
+  if opener == "Begin a new reign" { reign.abdicate() }
+  tab = resume(reign)
+  saved = tab.stored(:local, "reign")
+
+  // Each question is left scrolled to its end, and has to start over the next time.
+  for (width, height) in [(740, 300), (568, 170), (320, 200)] {
+    tab.resize(width, height)
+    tab.click(opener)
+    expect shows_title(tab)
+
+    tab.scroll_by(css("dialog"), 0.0, 2000.0)
+    ((top, bottom), words) = (readable(tab), tab.bounding_box(detail))
+    expect top + 22.0 <= words.y + words.height <= bottom
+    for button in tab.bounding_boxes(css("dialog button")) {
+      expect top <= button.y and button.y + button.height <= F64(height)
+    }
+
+    tab.press("enter")
+    expect tab.count(css("dialog")) == 0 and tab.stored(:local, "reign") == saved
+  }
 }
