@@ -75,6 +75,8 @@ played.**
   else, it isn't played until you've said yes to a question that names that promise.
 - Only tested: her warnings' words, that the desk and the dialog draw them, and that she posts the
   clashes of later days.
+- Only tested: that every question opens at its first line, even in a short window, where the rest
+  scrolls behind its buttons. Enter, pressed straight away, says no.
 
 **Before you seal a promise,** the clerk says if its condition can't come true in time, if the
 season, the cloud or the coal rules it out, and when it could first clash with another. That's only

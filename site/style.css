@@ -81,7 +81,25 @@ q { font-style: italic; }
 .is-triggered, .is-active { color: #6c4294; }
 .is-never_triggered, .is-lapsing, .is-not_yet, .is-waiting { color: var(--faded-ink); }
 
+dialog.confirm { container-type: scroll-state; padding-bottom: 0; }
 dialog.confirm p { color: var(--ink); white-space: pre-line; }
+
+/* A question opens with the focus on a button, and would scroll past its first line to show that.
+   So the buttons stay in view, and the words scroll behind them, under a shadow if there's more. */
+.confirm-buttons {
+  position: sticky;
+  bottom: 0;
+  flex-wrap: nowrap;
+  margin-block: 0.75rem;
+  padding-block: 0.75rem;
+  background: var(--parchment);
+}
+
+.confirm-buttons button { flex: 0 1 auto; white-space: normal; }
+
+@container scroll-state(scrollable: bottom) {
+  .confirm-buttons { box-shadow: 0 -1px var(--parchment-edge), 0 -0.9rem 0.7rem -0.6rem #30241c66; }
+}
 
 .bare { margin: 0; padding: 0; list-style: none; }
 .bare > li { margin: 0; }
