@@ -2,9 +2,9 @@
 import storage
 import widgets/dialog
 import widgets/toasts
-import ./rules/bargain { grace_cost, reckoning }
+import ./rules/begging { grace_question, release_question }
 import ./rules/briefing { concerns }
-import ./rules/calendar { Day, date }
+import ./rules/calendar { Day }
 import ./rules/clerk { Clash }
 import ./rules/forecast { Forecast }
 import ./rules/hall { Bay, Levers }
@@ -12,7 +12,6 @@ import ./rules/petitions { Petition }
 import ./rules/promise { Promise }
 import ./rules/reign { Refusal, Reign }
 import ./rules/terms { Terms }
-import ./rules/wording { quoted }
 
 // Everyone's first reign has the same almanac. Later ones are drawn at random.
 fn first_reign() -> Reign { Reign(1) }
@@ -73,11 +72,9 @@ pub action beg_release(promise: Promise) {
   skip if running
 
   seen = copy @reign
-  village = promise.village().title
-  cost = -reckoning(promise.pledge, :released)
   is_sure = await dialog.confirm(
     "Beg {promise.pledge.holder.full_name} to release you?",
-    detail: "{quoted(promise)}\n\nIt costs {cost} loyalty, and {village} will do it only once in your reign.",
+    detail: release_question(seen, promise),
     accept: "Beg release",
     decline: "Stand by it",
   )
@@ -88,11 +85,9 @@ pub action beg_grace(promise: Promise) {
   skip if running
 
   seen = copy @reign
-  village = promise.village().title
-  due = "{promise.pledge.terms.timing.phrase} the {date(promise.deadline() + 1)}"
   is_sure = await dialog.confirm(
     "Beg {promise.pledge.holder.full_name} for a day’s grace?",
-    detail: "{quoted(promise)}\n\nIt costs {grace_cost} loyalty in {village}, and makes this due {due}. A promise can have grace only once.",
+    detail: grace_question(seen, promise),
     accept: "Beg a day’s grace",
     decline: "Stand by it",
   )

@@ -1,0 +1,137 @@
+// Holds each question to what really follows a yes.
+import random { Rng }
+import ./audit { erratic_stages, pick }
+import ./briefing { clashes_ahead, warning }
+import ./hall { Village }
+import ./ledger { Ledger }
+import ./reign { staged }
+import ./samples { rainy, sunny }
+import ./terms { Condition, Terms, Timing }
+
+// `warnings` has the paragraphs that follow the quotation and the price.
+data Yes { number: Int, is_grace: Bool, warnings: List<Text>, after: Reign }
+
+fn Yes.says(self, words: Str) -> List<Text> { @warnings.filter(note => note.contains(words)) }
+
+fn warnings_in(question: Str) -> List<Text> {
+  question.split_text("\n\n").list()[2..].map(part => Text(part))
+}
+
+// Says yes to each question that this morning offers.
+fn every_yes(reign: Reign) -> List<Yes> {
+  var found = List<Yes>()
+  for promise in reign.ledger.promises {
+    number = promise.number
+    var after = copy reign
+    if reign.can_beg_grace(number) {
+      after.beg_grace(number)
+      warnings = warnings_in(grace_question(reign, promise))
+      found.push(Yes { number, is_grace: true, warnings, after })
+    }
+
+    after = reign
+    after.beg_release(number) catch _ { continue }
+    warnings = warnings_in(release_question(reign, promise))
+    found.push(Yes { number, is_grace: false, warnings, after })
+  }
+
+  found
+}
+
+fn erratic_yeses(seed: Int) -> List<Yes> { erratic_stages(seed).flat_map(every_yes) }
+
+fn deposed_tonight(take reign: Reign) -> Village? {
+  reign.play_day(reign.clashes_today())
+  reign.pass_night()
+  if reign.phase is :over(:deposed(by)) { by } else { none }
+}
+
+test "a question warns of just the deposal and the clashes that follow a yes" (seed: Int) {
+  for yes in erratic_yeses(seed) {
+    var expected = List<Text>()
+    if deposed_tonight(yes.after) is some(village) {
+      expected.push(
+        "{village.title} would depose you today, if you then played the day as it stands."
+      )
+    }
+
+    expected.extend(yes.says("never be triggered"))
+    for clash in clashes_ahead(yes.after) {
+      if yes.is_grace and [clash.first, clash.second].has(yes.number) {
+        expected.push(warning(clash, yes.after.day, yes.after.ledger))
+      }
+    }
+
+    expect yes.warnings == expected
+  }
+}
+
+test "erratic reigns reach each kind of warning" {
+  yeses = List.filled_by(10, seed => erratic_yeses(seed)).flat_map(found => found)
+  for words in ["depose", "never be triggered", "needs"] {
+    expect yeses.count(yes => not yes.says(words).is_empty()) > 10
+  }
+}
+
+// Returns a morning with a few promises of rain that hang on each other, whatever the cloud and
+// coal.
+fn tangle(edit rng: Rng) -> Reign {
+  var asks = List<Terms>()
+  for older in 0..6 {
+    parent = rng.between(max(older - 2, 0), older)
+    conditions: List<Condition?> = if parent == 0 {
+      [none, none, :weather(:rain, :cushion)]
+    } else {
+      [:kept(parent), :broken(parent)]
+    }
+
+    asks.push(Terms {
+      deed: :rain,
+      timing: pick(edit rng, Timing.all),
+      deadline: 2 + older + rng.below(3),
+      condition: pick(edit rng, conditions),
+    })
+  }
+
+  var reign = staged(2, rng.below(7), rng.below(2), asks)
+  for petition in copy reign.audience {
+    reign.seal(petition, petition.ask) catch _ {}
+  }
+
+  for _ in 0..rng.below(3) {
+    reign.play_day([])
+    reign.pass_night()
+  }
+
+  reign
+}
+
+// Tries rain and sun on each day that's left, as if there were always the cloud for either.
+fn can_be_set_off(number: Int, ledger: Ledger) -> Bool {
+  promise = ledger.promises[number - 1]
+  if promise.status != :waiting { return promise.triggered_on is not none }
+
+  day = ledger.days_played + 1
+  [rainy(day), sunny(day)].any(played => {
+    var next = copy ledger
+    next.settle(played)
+    can_be_set_off(number, next)
+  })
+}
+
+test "a question names just the dependent promises that no weather could then set off" (seed: Int) {
+  var rng = random.new(seed)
+  for yes in every_yes(tangle(edit rng)) {
+    var family: List<Int> = [yes.number], expected = List<Text>()
+    for promise in yes.after.ledger.promises {
+      some(:kept(parent) | :broken(parent)) = promise.pledge.terms.condition else continue
+      if not family.has(parent) { continue }
+      family.push(promise.number)
+      if promise.status == :waiting and not can_be_set_off(promise.number, yes.after.ledger) {
+        expected.push("No. {promise.number} would never be triggered, at a cost of 6 in Trencher.")
+      }
+    }
+
+    expect yes.says("never be triggered") == expected
+  }
+}
