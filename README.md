@@ -167,6 +167,21 @@ pencilling.**
   falls by 3 or to nothing. The words and the worth that its prices come from stay as they were.
 - Only tested: that grace is saved, and that older saves open.
 
+## Before you say yes
+
+After its price, the question for grace or a release warns of three things.
+
+1. That you'd be deposed today, and by which village, if the forecast would say so after a yes.
+2. Each waiting promise that hangs on this one, directly or through others, and that would have no
+   way to be set off in time, with what its lapsing costs. That goes by the endings and dates alone,
+   whatever the clouds, the coal or the plan.
+3. For grace, each clash that this promise would have with another active one on its new day.
+
+**What it warns of is true once you've said yes, and it leaves out none of those.**
+
+- Only tested: the deposal and the clashes against saying yes in random reigns, the lapses against
+  every way of playing a few promises that hang on each other, and that saying no changes nothing.
+
 ## Where the brief was silent
 
 - A deed is owed *on* a day, *by* a day, or *every day through* one. A promise that's due by a day
@@ -187,6 +202,8 @@ pencilling.**
 - Grace doesn't move a promise that hangs on the graced one, so that may now lapse first. Nor does it
   move the day that a waiting petitioner asks for, so the form may want a later one. Petitioners who
   come on later mornings go by the new day.
+- The questions for grace and release say how things would stand after a yes. So they also warn of a
+  deposal, a lapse or a clash that was coming anyway.
 - A village with 3 loyalty or less still grants grace, as it does a release, and is left with none.
 - The almanac never needs scrolling sideways. To make room for it the desk narrows, and in a window of
   1120 pixels or less the page has one column.

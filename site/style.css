@@ -101,6 +101,11 @@ dialog.confirm p { color: var(--ink); white-space: pre-line; }
   .confirm-buttons { box-shadow: 0 -1px var(--parchment-edge), 0 -0.9rem 0.7rem -0.6rem #30241c66; }
 }
 
+/* A short window has width to spare, which brings a question's warnings into view. */
+@media (max-height: 25rem) and (min-width: 30rem) {
+  dialog.confirm { width: min(44rem, 100vw - 2.4rem); max-width: none; }
+}
+
 .bare { margin: 0; padding: 0; list-style: none; }
 .bare > li { margin: 0; }
 

@@ -2,6 +2,7 @@ import widgets/dialog
 import widgets/toasts
 import widgets/tooltips
 import ./game
+import ./rules/begging
 import ./rules/briefing
 import ./rules/forecast { Forecast }
 import ./rules/reign { Reign }
@@ -41,9 +42,9 @@ claim before game.commit_day(seen, _) {
 claim never uses Reign.play_day except [game.commit_day, briefing.rehearsed]
 claim never uses briefing.rehearsed except [briefing.agenda, briefing.concerns, Forecast.new]
 
-// Grace is begged only after the steward has said yes.
+// Grace is begged only after the steward has said yes, apart from the clerk's trial on a copy.
 claim before game.commit_grace(_, _) { dialog.confirm returned true }
-claim never uses Reign.beg_grace except [game.commit_grace]
+claim never uses Reign.beg_grace except [game.commit_grace, begging.grace_warnings]
 
 // A reign is replaced only once it's over, and the steward has agreed to lose its chronicle.
 claim before game.replace_reign(seen) { seen.phase is :over(_) and dialog.confirm returned true }

@@ -1,6 +1,11 @@
-// What the steward is asked before begging a day's grace or a release.
+// What the steward is asked before begging a day's grace or a release. The clerk says yes in a copy
+// of the reign, and warns of what she finds there.
 import ./bargain { grace_cost, reckoning }
-import ./calendar { date }
+import ./briefing { warning }
+import ./calendar { Day, date }
+import ./clerk { clashes_on }
+import ./forecast { Deposal, Forecast }
+import ./hall { Village }
 import ./promise { Promise }
 import ./reign { Reign }
 import ./wording { quoted }
@@ -8,11 +13,76 @@ import ./wording { quoted }
 pub fn grace_question(reign: Reign, promise: Promise) -> Text {
   village = promise.village().title
   due = "{promise.pledge.terms.timing.phrase} the {date(promise.deadline() + 1)}"
-  "{quoted(promise)}\n\nIt costs {grace_cost} loyalty in {village}, and makes this due {due}. A promise can have grace only once."
+  price = "It costs {grace_cost} loyalty in {village}, and makes this due {due}. A promise can have grace only once."
+  ([quoted(promise), price] + grace_warnings(reign, promise.number)).join("\n\n")
 }
 
 pub fn release_question(reign: Reign, promise: Promise) -> Text {
   village = promise.village().title
   cost = -reckoning(promise.pledge, :released)
-  "{quoted(promise)}\n\nIt costs {cost} loyalty, and {village} will do it only once in your reign."
+  price = "It costs {cost} loyalty, and {village} will do it only once in your reign."
+  ([quoted(promise), price] + release_warnings(reign, promise.number)).join("\n\n")
+}
+
+// A yes that would be refused does no harm, so it has no warnings.
+pub fn grace_warnings(reign: Reign, number: Int) -> List<Text> {
+  var trial = copy reign
+  trial.beg_grace(number) catch _ { return [] }
+  promises = trial.ledger.promises
+  clashes = clashes_on(promises, promises[number - 1].deadline())
+    .filter(clash => clash.is_certain and (clash.first == number or clash.second == number))
+  harms(trial, number) + clashes.map(clash => warning(clash, trial.day, trial.ledger))
+}
+
+pub fn release_warnings(reign: Reign, number: Int) -> List<Text> {
+  var trial = copy reign
+  trial.beg_release(number) catch _ { return [] }
+  harms(trial, number)
+}
+
+fn harms(trial: Reign, number: Int) -> List<Text> {
+  promises = trial.ledger.promises
+  lapses = promises
+    .filter(promise => promise.status == :waiting and hangs_on(number, promise, promises))
+    .filter(promise => soonest_binding_day(promise, promises, trial.day) is none)
+    .map(lapse_warning)
+  if Forecast(trial).deposal is some(Deposal { day, by }) and day == trial.day {
+    return [deposal_warning(by)] + lapses
+  }
+
+  lapses
+}
+
+fn deposal_warning(village: Village) -> Text {
+  "{village.title} would depose you today, if you then played the day as it stands."
+}
+
+fn lapse_warning(promise: Promise) -> Text {
+  cost = -reckoning(promise.pledge, :never_triggered)
+  "No. {promise.number} would never be triggered, at a cost of {cost} in {promise.village().title}."
+}
+
+fn hangs_on(number: Int, promise: Promise, promises: [Promise]) -> Bool {
+  parent = promise.parent_in(promises) else return false
+  parent.number == number or hangs_on(number, parent, promises)
+}
+
+// Returns the first day on which a promise could be active, or none if it never could again. Unlike
+// Foresight, this goes by the endings and dates alone, as if any weather could be had on any day.
+fn soonest_binding_day(promise: Promise, promises: [Promise], today: Day) -> Day? {
+  if promise.status == :active { return today }
+  if not promise.is_open() { return none }
+
+  condition = try promise.pledge.terms.condition
+  var met_on = today
+  if promise.parent_in(promises) is some(parent) {
+    binds_on = try soonest_binding_day(parent, promises, today)
+    met_on = if condition.can_come_early(parent.pledge.terms.timing) {
+      binds_on
+    } else {
+      parent.deadline()
+    }
+  }
+
+  if met_on < promise.deadline() { met_on + 1 } else { none }
 }

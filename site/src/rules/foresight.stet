@@ -81,19 +81,13 @@ pub fn Foresight.first_binding_day(self, promise: Promise) -> Day? {
   if met_on < promise.deadline() { met_on + 1 } else { none }
 }
 
-// Returns the promise that this one hangs on, which has to be older.
-fn Foresight.parent_of(self, promise: Promise) -> read Promise? {
-  number = try promise.pledge.terms.condition?.promise_number()
-  @promises[..promise.number - 1].first_where(older => older.number == number)
-}
-
 fn Foresight.first_day_set_off(self, promise: Promise) -> Day? {
   match try promise.pledge.terms.condition {
     :weather(omen, village) => @chances.first_where(
       chance => chance.bay == village.bay and omen.is_seen_in(chance.weather)
     )?.day
-    :kept(_) => @first_day_kept(try @parent_of(promise))
-    :broken(_) => @first_day_broken(try @parent_of(promise))
+    :kept(_) => @first_day_kept(try promise.parent_in(@promises))
+    :broken(_) => @first_day_broken(try promise.parent_in(@promises))
   }
 }
 
@@ -139,7 +133,7 @@ pub fn Foresight.can_bind_together(self, older: Promise, newer: Promise, day: Da
 
 // Returns how each promise up the chain has to end, by its number, for this one to be set off.
 fn Foresight.endings_awaited(self, promise: Promise) -> Map<Int, Ending> {
-  parent = @parent_of(promise) else return Map()
+  parent = promise.parent_in(@promises) else return Map()
   var endings = @endings_awaited(parent)
   endings[parent.number] = if promise.pledge.terms.condition is some(:kept(_)) {
     :kept

@@ -67,9 +67,7 @@ pub fn Ledger.earliest_deadline(self, terms: Terms) -> Int? {
   parent = try @find(number)
   if not parent.is_open() { return none }
 
-  timing = parent.pledge.terms.timing
-  can_come_early = if condition is :kept(_) { timing == :by_day } else { timing == :daily }
-  if not can_come_early { return parent.deadline() + 1 }
+  if not condition.can_come_early(parent.pledge.terms.timing) { return parent.deadline() + 1 }
   if parent.status == :waiting { today + 2 } else { today + 1 }
 }
 

@@ -59,6 +59,12 @@ pub fn Promise.ending(self) -> Ending? {
   if @status is :ended(how, _) { how } else { none }
 }
 
+// Returns the promise that this one hangs on, which has to be older.
+pub fn Promise.parent_in(self, promises: [Promise]) -> read Promise? {
+  number = try @pledge.terms.condition?.promise_number()
+  promises[..@number - 1].first_where(older => older.number == number)
+}
+
 // Whether failing to do the deed on this day would break the promise, were it active then.
 pub fn Promise.is_due_on(self, day: Day) -> Bool {
   claim result == is_owed(self, day)

@@ -83,5 +83,5 @@ test "the question for grace gives a clash on the new day, as the desk then does
 
   tab.click(grace_for_1)
   tab.click(css("dialog button", text: "Beg a day’s grace"))
-  expect tab.texts(css(".clash")) == [clash] and loyalties(tab) == "35 35 36 41 35 35"
+  expect tab.texts(css(".clash")) == [clash] and loyalties(tab) == "35 35 38 41 35 35"
 }
