@@ -90,6 +90,45 @@ test "the clerk sees a revolt coming, and the chronicle records it" {
   expect tab.has_text(css(".memorials"), "{rebel.title} burns you in effigy")
 }
 
+test "the clerk names each promise that a deposal will break, as the chronicle then does" {
+  set_time_limit(120s)
+  var reign = govern(1, :glib, until_day: 13)
+  for petition in copy reign.audience { reign.seal(petition, petition.ask) }
+  tab = resume(reign)
+  tab.click("Play the day")
+  words = reign.ledger.promises.map(made => "No. {made.number}: “{made.pledge.words}”")
+  expect tab.texts(css("dialog p"))[0].ends_with(
+    "You’ll break {words[14]} You’ll break {words[19]} "
+      + "Threshold will have no loyalty left, and will depose you. "
+      + "The deposal will break {words[16]} The deposal will break {words[18]}"
+  )
+  expect not tab.has_text(css("dialog"), "break No. 18")
+
+  tab.click("Play it anyway")
+  tab.click("Read the chronicle")
+  endings = tab.texts(css(".entries .notes"))
+  expect endings.count(ending => ending == "Broken 1st of Autumn") == 4
+  expect [15, 17, 19, 20].all(number => endings[number - 1] == "Broken 1st of Autumn")
+  expect endings[17] == "Never triggered 1st of Autumn"
+}
+
+test "the clerk names a promise that's set off on the evening of a deposal, which breaks it" {
+  set_time_limit(120s)
+  tab = resume(govern(1, :idle, until_day: 20))
+  tab.click(css(".deeds .asked"))
+  tab.click(css(".days .asked"))
+  words = tab.texts(css(".draft q"))[0]
+  tab.click("Seal the promise")
+  tab.click("Play the day")
+  expect tab.has_text(
+    css("dialog"),
+    "Banister will have no loyalty left, and will depose you. The deposal will break No. 1: “{words}”",
+  )
+  tab.click("Play it anyway")
+  tab.click("Read the chronicle")
+  expect tab.texts(css(".entries .notes")) == ["Broken 2nd of Winter"]
+}
+
 test "one press of Begin a new reign doesn't erase the chronicle" {
   tab = resume(govern(1, :glib))
   quotations = tab.texts(css(".entries q"))
