@@ -1,3 +1,4 @@
+import ./audit { erratic_stages }
 import ./hall { Bay, Setting }
 import ./people { Person }
 import ./samples { pledge }
@@ -13,4 +14,30 @@ test warning_on_the_fifth {
   5, :middle, :shut => "Today, No. 2 (Fitch Riser) needs the Middle vent shut, and No. 7 (Wren Trestle) needs it open."
   5, :east, :lit    => "Today, No. 2 (Fitch Riser) needs the East furnace lit, and No. 7 (Wren Trestle) needs it cold."
   7, :west, :cold   => "On the 1st of Summer, No. 2 (Fitch Riser) needs the West furnace cold, and No. 7 (Wren Trestle) needs it lit."
+}
+
+test "her question quotes, once each, just the promises that the day and its night break" (
+  seed: Int,
+) {
+  for morning in erratic_stages(seed) {
+    if morning.phase != :morning { continue }
+    var evening = copy morning
+    evening.play_day(morning.clashes_today())
+    var night = copy evening
+    night.pass_night()
+
+    notes = concerns(morning, morning.clashes_today())
+    for i, promise in morning.ledger.promises {
+      named = "No. {promise.number}: {quoted(promise)}"
+      var expected = List<Text>()
+      if night.ledger.promises[i].status == :ended(:broken, morning.day) {
+        is_by_deposal = evening.ledger.promises[i].is_open()
+        expected.push(
+          if is_by_deposal { "The deposal will break {named}" } else { "You’ll break {named}" }
+        )
+      }
+
+      expect notes.filter(note => note.contains("break No. {promise.number}:")) == expected
+    }
+  }
 }
