@@ -28,7 +28,8 @@ the game to it. The two share only their types, and the tables of who lives in w
 
 Leaving office is apart from playing a day. If you abdicate or are deposed, every active promise is
 recorded as broken that day, even one that isn't due yet, was only just set off, or has just had
-grace. No question names those promises, and the clerk's warning of a deposal is only tested.
+grace. Before a day that would end in a deposal, the clerk's question names and quotes each of those
+as broken by it. The question for abdicating doesn't name them.
 
 **Petitioners quote your promises exactly as you made them.**
 

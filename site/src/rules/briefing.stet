@@ -102,6 +102,10 @@ pub spec fn is_about_to_break(promise: Promise, reign: Reign) -> Bool {
 
 pub fn breach(promise: Promise) -> Text { "You’ll break No. {promise.number}: {quoted(promise)}" }
 
+pub fn forfeit(promise: Promise) -> Text {
+  "The deposal will break No. {promise.number}: {quoted(promise)}"
+}
+
 // Returns all that's worth stopping the steward for, with a warning of each clash first.
 pub fn concerns(reign: Reign, clashes: [Clash]) -> List<Text> {
   claim every clash in clashes { result.has(warning(clash, reign.day, reign.ledger)) }
@@ -128,9 +132,12 @@ fn losses(reign: Reign) -> List<Text> {
     )
   }
 
-  if rehearsed(reign).loyalties.rebel() is some(village) {
-    notes.push("{village.title} will have no loyalty left, and will depose you.")
-  }
+  notes + downfall(rehearsed(reign))
+}
 
-  notes
+// A deposal breaks whatever the day leaves active, which includes what it has just set off.
+fn downfall(evening: Reign) -> List<Text> {
+  village = evening.loyalties.rebel() else return []
+  ["{village.title} will have no loyalty left, and will depose you."]
+    + evening.ledger.promises.filter(promise => promise.status == :active).map(forfeit)
 }

@@ -120,9 +120,8 @@ test "the clerk names a promise that's set off on the evening of a deposal, whic
   words = tab.texts(css(".draft q"))[0]
   tab.click("Seal the promise")
   tab.click("Play the day")
-  expect tab.has_text(
-    css("dialog"),
-    "Banister will have no loyalty left, and will depose you. The deposal will break No. 1: “{words}”",
+  expect tab.texts(css("dialog p"))[0].ends_with(
+    "Banister will have no loyalty left, and will depose you. The deposal will break No. 1: “{words}”"
   )
   tab.click("Play it anyway")
   tab.click("Read the chronicle")

@@ -73,7 +73,8 @@ view PromisesPage() {
     </p>
     <p>
       "Between seasons, you’re sent a sack of coal for every {loyalty_per_sack} loyalty in the hall. "
-      "A village that ends a day with no loyalty deposes you."
+      "A village that ends a day with no loyalty deposes you. "
+      "Leaving office breaks every active promise, even one that’s only just set off."
     </p>
   </section>
 }

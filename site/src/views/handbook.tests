@@ -69,3 +69,12 @@ test "the handbook explains grace" {
     "Each promise can have it once, if the new day is in the almanac.",
   )
 }
+
+test "the handbook says what leaving office does to promises" {
+  tab = open_tab("/")
+  tab.click("Handbook")
+  expect tab.has_text(
+    css("dialog"),
+    "Leaving office breaks every active promise, even one that’s only just set off.",
+  )
+}
