@@ -1,5 +1,6 @@
 import test_tabs { css, open_tab }
-import ../playing { assemble, loyalties, pencil, predictions, promise }
+import ../playing { assemble, loyalties, pencil, play_on, predictions, promise, resume }
+import ../rules/stewards { govern }
 
 with test_tabs
 
@@ -50,6 +51,24 @@ test "the clerk points out trouble before a promise is sealed" {
   ]
   tab.click("4th of Spring")
   expect tab.count(css(".caution")) == 0
+}
+
+test "snow isn't called out of season if its condition could wait for winter" {
+  set_time_limit(120s)
+  tab = resume(govern(1, :idle, until_day: 16))
+  tab.click("West furnace")
+  play_on(tab, 1)
+  assemble(tab, "Snow", "Every day through", "1st of Winter")
+  expect tab.has_text(css(".draft q"), "If rain falls on Banister")
+  expect tab.count(css(".caution")) == 0
+
+  pencil(tab, "6th of Autumn", ["West vent", "West furnace"])
+  pencil(tab, "1st of Winter", ["West vent"])
+  expect tab.has_text(css(".under-plan"), "be kept on the 1st of Winter.")
+  expect tab.count(css(".caution")) == 0
+
+  tab.type("Condition", "Come what may")
+  expect tab.texts(css(".caution")) == ["The clerk: Snow is out of season then."]
 }
 
 test "a double click on Refuse doesn't turn away the next petitioner too" {
