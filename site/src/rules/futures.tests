@@ -170,3 +170,25 @@ test "whatever is promised, she never rules out what could happen" (seed: Int) {
     }
   }
 }
+
+test "as autumn ends, she never blames the season for a promise that some play keeps" (seed: Int) {
+  var rng = random.new(seed)
+  deed = pick(edit rng, [Deed.snow, :snow, :breeze])
+  for timing in Timing.all {
+    parent = Terms {
+      deed: :open_vent,
+      timing: pick(edit rng, Timing.all),
+      deadline: rng.between(17, 19),
+    }
+
+    draft = Terms {
+      deed,
+      timing,
+      deadline: rng.between(18, 20),
+      condition: any_condition(edit rng, 1),
+    }
+
+    trial = play_out(edit rng, 17, [parent, draft]) else continue
+    expect not (trial.says("out of season") and trial.can_be(is_kept))
+  }
+}
