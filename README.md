@@ -83,7 +83,9 @@ played.**
 season, the cloud or the coal rules it out, and when it could first clash with another. That's only
 tested, mostly against every way of playing four windless days in one bay. Her silence here isn't a
 guarantee. She supposes an ample tithe, and apart from clashes and the furnaces that are owed, she
-doesn't ask whether one promise spends the cloud or the coal that another needs.
+doesn't ask whether one promise spends the cloud or the coal that another needs. She calls a deed out
+of season only if that's so however late its condition could come true. She mentions a wind that would
+clear the bay on any day when it could be owed. She never counts on grace that you haven't begged yet.
 
 It's also proved that a move that isn't allowed changes nothing, that a petitioner who's answered
 leaves the line, and that coal never runs below zero. So are two things about prices: only a kept

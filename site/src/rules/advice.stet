@@ -76,7 +76,10 @@ fn clash_caution(clash: Clash, trial: Reign, foresight: Foresight) -> Text {
 
 fn obstacle(trial: Reign, promise: Promise, binds_on: Day, foresight: Foresight) -> Text? {
   terms = promise.pledge.terms
-  if is_out_of_season(terms, binds_on) { return "{terms.deed.title} is out of season then." }
+  if is_out_of_season(terms, binds_on, foresight.last_starting_day(promise)) {
+    return "{terms.deed.title} is out of season then."
+  }
+
   if coal_shortage(trial, promise) is some(note) { return note }
   if sweeping_wind(trial, promise, binds_on) is some(note) { return note }
   if foresight.first_day_kept(promise) is not none { return none }
@@ -123,12 +126,14 @@ fn sweeping_wind(reign: Reign, promise: Promise, binds_on: Day) -> Text? {
   none
 }
 
-fn is_out_of_season(terms: Terms, binds_on: Day) -> Bool {
-  suits_start = is_in_season(terms.deed, season_of(binds_on))
+// The promise could begin to bind as early as `first_start`, or as late as `last_start`. One that's
+// due by a day has the most chances if it starts early, and a daily one owes least if it starts
+// late.
+fn is_out_of_season(terms: Terms, first_start: Day, last_start: Day) -> Bool {
   suits_deadline = is_in_season(terms.deed, season_of(terms.deadline))
   match terms.timing {
     :on_day => not suits_deadline
-    :by_day => not (suits_start or suits_deadline)
-    :daily => not (suits_start and suits_deadline)
+    :by_day => not (is_in_season(terms.deed, season_of(first_start)) or suits_deadline)
+    :daily => not (is_in_season(terms.deed, season_of(last_start)) and suits_deadline)
   }
 }

@@ -116,6 +116,31 @@ test "snow that waits for a frost isn't out of season, though it's promised in a
   expect cautions(reign, reign.audience[0], snow).is_empty()
 }
 
+test "daily snow is out of season just when its condition has to set it off in autumn" {
+  (first_due, condition, is_ruled_out) = each(
+    (17, Condition.kept(1), true),
+    (17, Condition.broken(1), true),
+    (18, Condition.kept(1), false),
+    (22, Condition.kept(1), false),
+    (17, Condition.weather(:rain, :cushion), false),
+  )
+  first = Terms { deed: :open_vent, timing: :by_day, deadline: first_due }
+  snow = Terms { deed: :snow, timing: :daily, deadline: 19, condition }
+  var reign = staged(16, 2, 6, [first, snow])
+  reign.seal(copy reign.audience[0], first)
+  expect cautions(reign, reign.audience[0], snow).has("Snow is out of season then.") == is_ruled_out
+}
+
+test "daily snow is still out of season if the rain that it waits for can't come late" {
+  // Tonight's wind clears the East bay, so it can rain there on the 5th of Autumn but not the 6th.
+  var reign = govern(1, :idle, until_day: 16)
+  reign.set_levers(:east, Levers { is_lit: true })
+  reign.play_day([])
+  reign.pass_night()
+  snow = Terms { deed: :snow, timing: :daily, deadline: 19, condition: :weather(:rain, :cushion) }
+  expect cautions(reign, reign.audience[0], snow) == ["Snow is out of season then."]
+}
+
 test "a promise of a cold furnace can't be broken without the coal" {
   cold = Terms { deed: :cold_furnace, timing: :by_day, deadline: 19 }
   amends = Terms { deed: :open_vent, timing: :by_day, deadline: 20, condition: :broken(1) }

@@ -81,6 +81,22 @@ pub fn Foresight.first_binding_day(self, promise: Promise) -> Day? {
   if met_on < promise.deadline() { met_on + 1 } else { none }
 }
 
+// Returns the latest day on which a promise could begin to bind, given that it could at all.
+pub fn Foresight.last_starting_day(self, promise: Promise) -> Day {
+  if promise.status == :active { return @today }
+
+  deadline = promise.deadline()
+  met_on = if promise.pledge.terms.condition is some(:weather(omen, village)) {
+    @chances.last_where(chance => {
+      chance.day < deadline and chance.bay == village.bay and omen.is_seen_in(chance.weather)
+    })?.day
+  } else {
+    promise.parent_in(@promises)?.deadline()
+  }
+
+  min((met_on else panic("its condition can't come true")) + 1, deadline)
+}
+
 fn Foresight.first_day_set_off(self, promise: Promise) -> Day? {
   match try promise.pledge.terms.condition {
     :weather(omen, village) => @chances.first_where(
