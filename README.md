@@ -211,7 +211,8 @@ After its price, the question for grace or a release warns of three things.
 - The almanac never needs scrolling sideways. To make room for it the desk narrows, and in a window of
   1120 pixels or less the page has one column.
 - Loyalty stays between 0 and 100. Everyone's first reign has the same wind and order of pleas, and
-  later ones are shuffled. A new reign replaces the last chronicle, so the page asks first.
+  later ones are shuffled. A new reign replaces the last chronicle, so the page asks first. It opens
+  at the top of the page, in every tab.
 
 ## The code
 

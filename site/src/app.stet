@@ -51,6 +51,18 @@ claim before game.replace_reign(seen) { seen.phase is :over(_) and dialog.confir
 claim never uses Reign.new except [game.first_reign, game.replace_reign]
 
 view Page() {
+  var was_over = false
+
+  live is_over = game.reign.phase is :over(_)
+
+  // A new reign opens at the top, as a first visit does, even if it was begun in another tab.
+  task open_at_top {
+    restart on @is_over
+
+    if @was_over and not @is_over { Window.scroll("html", 0, 0) }
+    @was_over = @is_over
+  }
+
   <div class="page light">
     <Masthead/>
     if game.reign.phase is :over(fate) { <Chronicle fate={fate}/> } else { <Court/> }
