@@ -72,8 +72,10 @@ played.**
   in view. The compiler checks that there's no other way to play a real day.
 - Proved: if she finds no clash, one setting of a bay's levers does every deed that's due there
   today and that could be done by itself. That leaves out whether you have the coal.
-- Proved: if a day would break a promise by leaving its deed undone, for want of coal or anything
-  else, it isn't played until you've said yes to a question that names that promise.
+- Proved: if a day would break a promise, by leaving its deed undone or by a deposal that night, it
+  isn't played until you've said yes to a question that names and quotes that promise.
+- Only tested: that she names each of those once and no other as broken, and names the village that
+  will depose you.
 - Only tested: her warnings' words, that the desk and the dialog draw them, and that she posts the
   clashes of later days.
 - Only tested: that every question opens at its first line, even in a short window, where the rest

@@ -38,6 +38,19 @@ claim before game.commit_day(seen, _) {
   }
 }
 
+// The same goes for a promise that a deposal would break that night.
+claim before game.commit_day(seen, _) {
+  if briefing.rehearsed(seen) returns evening {
+    every promise in evening.ledger.promises {
+      if briefing.is_forfeit(promise, evening) {
+        any dialog.confirm(detail: asked) returned true {
+          asked.contains(briefing.forfeit(promise))
+        }
+      }
+    }
+  }
+}
+
 // Nothing else plays a day, apart from the clerk's rehearsal on a copy, which she never hands out.
 claim never uses Reign.play_day except [game.commit_day, briefing.rehearsed]
 claim never uses briefing.rehearsed except [briefing.agenda, briefing.concerns, Forecast.new]

@@ -100,6 +100,11 @@ pub spec fn is_about_to_break(promise: Promise, reign: Reign) -> Bool {
   reign.phase == :morning and is_broken_by(promise, as_set)
 }
 
+// Whether this evening finds the promise active, and a village with no loyalty.
+pub spec fn is_forfeit(promise: Promise, evening: Reign) -> Bool {
+  promise.status == :active and evening.loyalties.levels.has(0)
+}
+
 pub fn breach(promise: Promise) -> Text { "You’ll break No. {promise.number}: {quoted(promise)}" }
 
 pub fn forfeit(promise: Promise) -> Text {
@@ -113,12 +118,24 @@ pub fn concerns(reign: Reign, clashes: [Clash]) -> List<Text> {
     if is_about_to_break(promise, reign) { result.has(breach(promise)) }
   }
 
+  claim if rehearsed(reign) returns evening {
+    every promise in evening.ledger.promises {
+      if is_forfeit(promise, evening) { result.has(forfeit(promise)) }
+    }
+  }
+
   clashes.map(clash => warning(clash, reign.day, reign.ledger)) + losses(reign)
 }
 
 fn losses(reign: Reign) -> List<Text> {
   claim every item in agenda(reign) {
     if item.prospect == :broken { result.has(breach(item.promise)) }
+  }
+
+  claim if rehearsed(reign) returns evening {
+    every promise in evening.ledger.promises {
+      if is_forfeit(promise, evening) { result.has(forfeit(promise)) }
+    }
   }
 
   var notes = List<Text>()

@@ -1,5 +1,6 @@
 // The harm to rule out is a forecast that misleads. So a steward takes one, answers nobody, plays
 // the days by the game's real moves, and checks all that it said. This is only for proofs.
+import ./briefing { is_about_to_break, is_forfeit, rehearsed }
 import ./calendar { horizon }
 import ./forecast { Deposal, Forecast, Outcome, dawns_ahead, outcome_if_sealed }
 import ./hall { by_bay }
@@ -61,4 +62,22 @@ pub fn sealing_holds_no_surprise(take reign: Reign, petition: Petition, terms: T
   said is some(outcome)
     and outcome.number == reign.ledger.promises.size
     and Forecast(reign).outcomes.has(outcome)
+}
+
+// The page asks about two kinds of promise before a day is played. Those are just the ones that the
+// day and its night then break, whether by a deposal or otherwise.
+pub fn no_breach_is_unforeseen(morning: Reign) -> Reign {
+  require morning.phase == :morning
+
+  spec evening = rehearsed(morning)
+  claim succeeds and every i, promise in morning.ledger.promises {
+    is_broken = promise.is_open() and result.ledger.promises[i].status is :ended(:broken, _)
+    is_broken
+      == (is_about_to_break(promise, morning) or is_forfeit(evening.ledger.promises[i], evening))
+  }
+
+  var reign = copy morning
+  reign.play_day(morning.clashes_today())
+  reign.pass_night()
+  reign
 }
