@@ -184,8 +184,14 @@ After its price, the question for grace or a release warns of three things.
 
 **What it warns of is true once you've said yes, and it leaves out none of those.**
 
-- Only tested: the deposal and the clashes against saying yes in random reigns, the lapses against
-  every way of playing a few promises that hang on each other, and that saying no changes nothing.
+- Proved: the page begs grace or a release only after you've said yes to a question whose text has
+  each of the clerk's warnings. The compiler checks that there's no other way to beg either.
+- Proved: those warnings leave out no deposal that the forecast would then have for today, and no
+  clash that the promise would have on its new day.
+- Only tested: which promises would lapse, and at what cost, against every way of playing a few that
+  hang on each other.
+- Only tested, in random reigns: that she warns of no deposal or clash that wouldn't follow. So are
+  her words, and that saying no changes nothing.
 
 ## Where the brief was silent
 
@@ -219,8 +225,9 @@ After its price, the question for grace or a release warns of three things.
 ## The code
 
 In site/src, `rules/` has the game, with no vars or views. Start at `reign.stet`, `ledger.stet` and
-`clerk.stet`, and for planning at `plan.stet` and `forecast.stet`. `charter.stet`, `evidence.stet`
-and `hindsight.stet` are only for proofs, and must never be merged with the code that they check.
+`clerk.stet`, for planning at `plan.stet` and `forecast.stet`, and for the questions at
+`briefing.stet` and `begging.stet`. `charter.stet`, `evidence.stet` and `hindsight.stet` are only for
+proofs, and must never be merged with the code that they check.
 `game.stet` holds the saved reign, `scene/` draws the hall and its people, and `views/` has the rest
 of the page.
 

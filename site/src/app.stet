@@ -59,6 +59,27 @@ claim never uses briefing.rehearsed except [briefing.agenda, briefing.concerns, 
 claim before game.commit_grace(_, _) { dialog.confirm returned true }
 claim never uses Reign.beg_grace except [game.commit_grace, begging.grace_warnings]
 
+// So is a release.
+claim before game.commit_release(_, _) { dialog.confirm returned true }
+claim never uses Reign.beg_release except [game.commit_release, begging.release_warnings]
+
+// The question that they said yes to had all of her warnings.
+claim before game.commit_grace(seen, number) {
+  if begging.grace_warnings(seen, number) returns notes {
+    any dialog.confirm(detail: asked) returned true {
+      every note in notes { asked.contains(note) }
+    }
+  }
+}
+
+claim before game.commit_release(seen, number) {
+  if begging.release_warnings(seen, number) returns notes {
+    any dialog.confirm(detail: asked) returned true {
+      every note in notes { asked.contains(note) }
+    }
+  }
+}
+
 // A reign is replaced only once it's over, and the steward has agreed to lose its chronicle.
 claim before game.replace_reign(seen) { seen.phase is :over(_) and dialog.confirm returned true }
 claim never uses Reign.new except [game.first_reign, game.replace_reign]

@@ -78,8 +78,10 @@ pub action beg_release(promise: Promise) {
     accept: "Beg release",
     decline: "Stand by it",
   )
-  if is_sure { attempt_as_seen(seen, it => it.beg_release(promise.number)) }
+  if is_sure { commit_release(seen, promise.number) }
 }
+
+fn commit_release(seen: Reign, number: Int) { attempt_as_seen(seen, it => it.beg_release(number)) }
 
 pub action beg_grace(promise: Promise) {
   skip if running

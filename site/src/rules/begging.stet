@@ -3,7 +3,7 @@
 import ./bargain { grace_cost, reckoning }
 import ./briefing { warning }
 import ./calendar { Day, date }
-import ./clerk { clashes_on }
+import ./clerk { clashes_when_due }
 import ./forecast { Deposal, Forecast }
 import ./hall { Village }
 import ./promise { Promise }
@@ -11,26 +11,38 @@ import ./reign { Reign }
 import ./wording { quoted }
 
 pub fn grace_question(reign: Reign, promise: Promise) -> Text {
+  claim if grace_warnings(reign, promise.number) returns notes {
+    every note in notes { result.contains(note) }
+  }
+
   village = promise.village().title
   due = "{promise.pledge.terms.timing.phrase} the {date(promise.deadline() + 1)}"
   price = "It costs {grace_cost} loyalty in {village}, and makes this due {due}. A promise can have grace only once."
-  ([quoted(promise), price] + grace_warnings(reign, promise.number)).join("\n\n")
+  question(promise, price, grace_warnings(reign, promise.number))
 }
 
 pub fn release_question(reign: Reign, promise: Promise) -> Text {
+  claim if release_warnings(reign, promise.number) returns notes {
+    every note in notes { result.contains(note) }
+  }
+
   village = promise.village().title
   cost = -reckoning(promise.pledge, :released)
   price = "It costs {cost} loyalty, and {village} will do it only once in your reign."
-  ([quoted(promise), price] + release_warnings(reign, promise.number)).join("\n\n")
+  question(promise, price, release_warnings(reign, promise.number))
+}
+
+fn question(promise: Promise, price: Text, warnings: List<Text>) -> Text {
+  claim every note in warnings { result.contains(note) }
+
+  ([quoted(promise), price] + warnings).join("\n\n")
 }
 
 // A yes that would be refused does no harm, so it has no warnings.
 pub fn grace_warnings(reign: Reign, number: Int) -> List<Text> {
   var trial = copy reign
   trial.beg_grace(number) catch _ { return [] }
-  promises = trial.ledger.promises
-  clashes = clashes_on(promises, promises[number - 1].deadline())
-    .filter(clash => clash.is_certain and (clash.first == number or clash.second == number))
+  clashes = clashes_when_due(trial.ledger.promises, number)
   harms(trial, number) + clashes.map(clash => warning(clash, trial.day, trial.ledger))
 }
 
@@ -53,7 +65,7 @@ fn harms(trial: Reign, number: Int) -> List<Text> {
   lapses
 }
 
-fn deposal_warning(village: Village) -> Text {
+pub fn deposal_warning(village: Village) -> Text {
   "{village.title} would depose you today, if you then played the day as it stands."
 }
 

@@ -1,6 +1,6 @@
 // The clerk reads the ledger for promises that pull one lever both ways.
 import ./calendar { Day }
-import ./charter { are_at_odds, are_opposed, does, insists_on, is_owed, was_done }
+import ./charter { are_at_odds, are_opposed, does, due_day, insists_on, is_owed, was_done }
 import ./hall { Bay, Levers, Setting, opposite }
 import ./promise { Played, Promise }
 import ./weather { Cloud }
@@ -61,6 +61,27 @@ pub fn clashes_on(promises: [Promise], day: Day) -> List<Clash> {
   for at, promise in promises { clashes.extend(clashes_with(promises[..at], promise, day)) }
 
   clashes
+}
+
+// Returns the clashes that this promise has with other active ones on the day that it's due.
+pub fn clashes_when_due(promises: [Promise], number: Int) -> List<Clash> {
+  require 1 <= number <= promises.size
+
+  spec day = due_day(promises[number - 1])
+  claim every j, b in promises {
+    every a in promises[..j] {
+      if (a.number == number or b.number == number) and are_opposed(a, b, day) {
+        warns_of(result, a, b, day)
+      }
+    }
+  }
+
+  claim every clash in result {
+    (clash.first == number or clash.second == number) and is_real(clash, promises, day)
+  }
+
+  clashes_on(promises, promises[number - 1].deadline())
+    .filter(clash => clash.is_certain and (clash.first == number or clash.second == number))
 }
 
 // The clerk never cries wolf: if she warns of two promises, no levers and no cloud could do both.

@@ -1,7 +1,9 @@
-// The harm to rule out is a forecast that misleads. So a steward takes one, answers nobody, plays
-// the days by the game's real moves, and checks all that it said. This is only for proofs.
-import ./briefing { is_about_to_break, is_forfeit, rehearsed }
+// The harm to rule out is a forecast or a question that misleads. So a steward hears one, goes on
+// by the game's real moves, and checks what it said. This is only for proofs.
+import ./begging { deposal_warning, grace_warnings, release_warnings }
+import ./briefing { is_about_to_break, is_forfeit, rehearsed, warning }
 import ./calendar { horizon }
+import ./clerk { clashes_when_due }
 import ./forecast { Deposal, Forecast, Outcome, dawns_ahead, outcome_if_sealed }
 import ./hall { by_bay }
 import ./petitions { Petition }
@@ -80,4 +82,24 @@ pub fn no_breach_is_unforeseen(morning: Reign) -> Reign {
   reign.play_day(morning.clashes_today())
   reign.pass_night()
   reign
+}
+
+// If a yes leaves the forecast saying that the steward is deposed today, the question said so.
+pub fn no_deposal_is_unwarned(take reign: Reign, number: Int, is_grace: Bool) -> Bool {
+  claim if succeeds { result }
+
+  said = if is_grace { grace_warnings(reign, number) } else { release_warnings(reign, number) }
+  if is_grace { reign.beg_grace(number) } else { reign.beg_release(number) }
+  Deposal { day, by } = Forecast(reign).deposal else return true
+  day != reign.day or said.has(deposal_warning(by))
+}
+
+// If grace leaves a promise with a clash on its new day, the question said so.
+pub fn no_new_clash_is_unwarned(take reign: Reign, number: Int) -> Bool {
+  claim if succeeds { result }
+
+  said = grace_warnings(reign, number)
+  reign.beg_grace(number)
+  clashes_when_due(reign.ledger.promises, number)
+    .all(clash => said.has(warning(clash, reign.day, reign.ledger)))
 }
