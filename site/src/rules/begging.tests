@@ -135,3 +135,38 @@ test "a question names just the dependent promises that no weather could then se
     expect yes.says("never be triggered") == expected
   }
 }
+
+test "a lapse is named even if it was coming anyway, since a release has cut the chain" {
+  var reign = Reign(1)
+  (hob, wren) = (copy reign.audience[0], copy reign.audience[1])
+  reign.seal(hob, hob.ask)
+  reign.seal(wren, Terms { ..wren.ask, deadline: 4, condition: :kept(1) })
+  reign.play_day([])
+  reign.pass_night()
+  gammer = copy reign.audience[0]
+  reign.seal(gammer, Terms { deed: :warmth, timing: :by_day, deadline: 6, condition: :kept(2) })
+  expect grace_warnings(reign, 1).is_empty()
+
+  reign.beg_release(2)
+  expect grace_warnings(reign, 1)
+    == ["No. 3 would never be triggered, at a cost of 7 in Threshold."]
+}
+
+test "the questions follow a chain of 36 promises, which is all that a reign can have" {
+  asks = List.filled_by(36, older => Terms {
+    deed: :open_vent,
+    timing: :by_day,
+    deadline: if older == 0 { 11 } else { 12 },
+    condition: if older == 0 { none } else { :kept(older) },
+  })
+
+  var reign = staged(1, 0, 6, asks)
+  for petition in copy reign.audience { reign.seal(petition, petition.ask) }
+
+  // After a release, the other 35 all lapse tonight, which is more than Trencher will bear.
+  notes = release_warnings(reign, 1)
+  expect notes[0].starts_with("Trencher would depose you today") and notes.size == 1 + 35
+
+  // No. 1 can be kept on the 1st day, and No. 12 on the 12th, which is too late for No. 13.
+  expect grace_warnings(reign, 1)[0].starts_with("No. 13 ") and grace_warnings(reign, 1).size == 24
+}
