@@ -4,6 +4,7 @@ import test_tabs { BrowserTab, css, open_tab }
 import ./rules/hall { Levers }
 import ./rules/reign { Reign }
 import ./rules/terms { Terms }
+import ./testing/moves { answer, answer_all_as_asked, pass_day }
 
 pub fn assemble(tab: BrowserTab, deed: Str, timing: Str, day: Str) {
   tab.click(deed)
@@ -29,7 +30,7 @@ pub fn resume(reign: Reign) -> BrowserTab {
 // It's the 3rd of Spring, and both Hob's rain and Wren's dry wedding are due. Nobody is waiting.
 pub fn wedding_morning() -> Reign {
   var reign = Reign(1)
-  for petition in copy reign.audience { reign.seal(petition, petition.ask) }
+  answer_all_as_asked(edit reign)
   for _ in 0..2 {
     pass_day(edit reign)
     for petition in copy reign.audience { reign.refuse(petition) }
@@ -64,13 +65,6 @@ pub fn eventful_morning() -> Reign {
   reign.beg_release(4)
   pass_day(edit reign)
   reign
-}
-
-fn answer(edit reign: Reign, terms: Terms) { reign.seal(copy reign.audience[0], terms) }
-
-fn pass_day(edit reign: Reign) {
-  reign.play_day([])
-  reign.pass_night()
 }
 
 pub fn play_day(tab: BrowserTab) {

@@ -1,3 +1,4 @@
+import ../testing/moves { answer, pass_day }
 import ./hall { Bay, Levers, Village }
 import ./reign { staged }
 import ./stewards { govern }
@@ -36,8 +37,7 @@ test "the clerk follows a chain of conditions back to its start" {
   (hob, wren) = (copy reign.audience[0], copy reign.audience[1])
   reign.seal(hob, Terms { deed: :rain, timing: :on_day, deadline: 4 })
   reign.seal(wren, Terms { deed: :dry, timing: :daily, deadline: 6, condition: :kept(1) })
-  reign.play_day([])
-  reign.pass_night()
+  pass_day(edit reign)
 
   // No. 2 can't bind before the 5th, so it can't be broken before then.
   gammer = reign.audience[0]
@@ -54,8 +54,7 @@ test "the clerk counts on the wind to bring a storm, in the bay that it blows to
       reign.set_levers(bay, Levers { is_open: true, is_lit: true })
     }
 
-    reign.play_day([])
-    reign.pass_night()
+    pass_day(edit reign)
   }
 
   bram = reign.audience[0]
@@ -70,8 +69,7 @@ test "the clerk counts on the wind to bring a storm, in the bay that it blows to
 fn short_of_coal() -> Reign {
   var reign = Reign(1)
   for bay in Bay.all { reign.set_levers(bay, Levers { is_lit: true }) }
-  reign.play_day([])
-  reign.pass_night()
+  pass_day(edit reign)
   reign
 }
 
@@ -127,7 +125,7 @@ test "daily snow is out of season just when its condition has to set it off in a
   first = Terms { deed: :open_vent, timing: :by_day, deadline: first_due }
   snow = Terms { deed: :snow, timing: :daily, deadline: 19, condition }
   var reign = staged(16, 2, 6, [first, snow])
-  reign.seal(copy reign.audience[0], first)
+  answer(edit reign, first)
   expect cautions(reign, reign.audience[0], snow).has("Snow is out of season then.") == is_ruled_out
 }
 
@@ -135,8 +133,7 @@ test "daily snow is still out of season if the rain that it waits for can't come
   // Tonight's wind clears the East bay, so it can rain there on the 5th of Autumn but not the 6th.
   var reign = govern(1, :idle, until_day: 16)
   reign.set_levers(:east, Levers { is_lit: true })
-  reign.play_day([])
-  reign.pass_night()
+  pass_day(edit reign)
   snow = Terms { deed: :snow, timing: :daily, deadline: 19, condition: :weather(:rain, :cushion) }
   expect cautions(reign, reign.audience[0], snow) == ["Snow is out of season then."]
 }
@@ -146,7 +143,7 @@ test "a promise of a cold furnace can't be broken without the coal" {
   amends = Terms { deed: :open_vent, timing: :by_day, deadline: 20, condition: :broken(1) }
   coal = each(0, 1, 2)
   var reign = staged(17, 3, coal, [cold, amends])
-  reign.seal(copy reign.audience[0], cold)
+  answer(edit reign, cold)
   expect cautions(reign, reign.audience[0], amends).has(dead_condition) == (coal < 2)
 }
 

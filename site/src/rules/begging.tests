@@ -1,5 +1,6 @@
 // Holds each question to what really follows a yes.
 import random { Rng }
+import ../testing/moves { answer_all_as_asked, pass_day }
 import ./audit { erratic_stages, pick }
 import ./briefing { clashes_ahead, warning }
 import ./hall { Village }
@@ -41,8 +42,7 @@ fn every_yes(reign: Reign) -> List<Yes> {
 fn erratic_yeses(seed: Int) -> List<Yes> { erratic_stages(seed).flat_map(every_yes) }
 
 fn deposed_tonight(take reign: Reign) -> Village? {
-  reign.play_day(reign.clashes_today())
-  reign.pass_night()
+  pass_day(edit reign, may_clash: true)
   if reign.phase is :over(:deposed(by)) { by } else { none }
 }
 
@@ -98,10 +98,7 @@ fn tangle(edit rng: Rng) -> Reign {
     reign.seal(petition, petition.ask) catch _ {}
   }
 
-  for _ in 0..rng.below(3) {
-    reign.play_day([])
-    reign.pass_night()
-  }
+  for _ in 0..rng.below(3) { pass_day(edit reign) }
 
   reign
 }
@@ -141,8 +138,7 @@ test "a lapse is named even if it was coming anyway, since a release has cut the
   (hob, wren) = (copy reign.audience[0], copy reign.audience[1])
   reign.seal(hob, hob.ask)
   reign.seal(wren, Terms { ..wren.ask, deadline: 4, condition: :kept(1) })
-  reign.play_day([])
-  reign.pass_night()
+  pass_day(edit reign)
   gammer = copy reign.audience[0]
   reign.seal(gammer, Terms { deed: :warmth, timing: :by_day, deadline: 6, condition: :kept(2) })
   expect grace_warnings(reign, 1).is_empty()
@@ -161,7 +157,7 @@ test "the questions follow a chain of 36 promises, which is all that a reign can
   })
 
   var reign = staged(1, 0, 6, asks)
-  for petition in copy reign.audience { reign.seal(petition, petition.ask) }
+  answer_all_as_asked(edit reign)
 
   // After a release, the other 35 all lapse tonight, which is more than Trencher will bear.
   notes = release_warnings(reign, 1)

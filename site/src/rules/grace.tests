@@ -1,4 +1,5 @@
 // Once a promise has had grace, everything goes on just as if it had named the new day at first.
+import ../testing/moves { answer }
 import ./advice { cautions, objection }
 import ./audit { erratic_stages }
 import ./briefing { agenda, clashes_ahead }
@@ -37,7 +38,7 @@ test "the clerk's advice on a draft goes by the new day" {
   }
 
   var reign = staged(2, 0, each(0, 2), [first, second])
-  reign.seal(copy reign.audience[0], first)
+  answer(edit reign, first)
   reign.beg_grace(1)
 
   (twin, petition) = (as_if_promised_later(reign), reign.audience[0])
@@ -47,13 +48,8 @@ test "the clerk's advice on a draft goes by the new day" {
 
 test "a promise that hangs on a graced one keeps its own day, and may lapse first" {
   var reign = Reign(1)
-  reign.seal(copy reign.audience[0], Terms { deed: :rain, timing: :on_day, deadline: 2 })
-  reign.seal(copy reign.audience[0], Terms {
-    deed: :dry,
-    timing: :on_day,
-    deadline: 3,
-    condition: :broken(1),
-  })
+  answer(edit reign, Terms { deed: :rain, timing: :on_day, deadline: 2 })
+  answer(edit reign, Terms { deed: :dry, timing: :on_day, deadline: 3, condition: :broken(1) })
 
   expect Forecast(reign).outcomes.map(outcome => outcome.status)
     == [:ended(:broken, 2), :ended(:kept, 3)]

@@ -1,13 +1,13 @@
+import ../testing/moves { answer, pass_day }
 import ./stewards { govern }
 import ./terms { Terms }
 
 // Makes one promise to each of the first day's petitioners, plays that day and leaves.
 fn epithet_after(to_hob: Terms, to_wren: Terms) -> Epithet {
   var reign = Reign(1)
-  reign.seal(copy reign.audience[0], to_hob)
-  reign.seal(copy reign.audience[0], to_wren)
-  reign.play_day(reign.clashes_today())
-  reign.pass_night()
+  answer(edit reign, to_hob)
+  answer(edit reign, to_wren)
+  pass_day(edit reign, may_clash: true)
   reign.abdicate()
   epithet(reign)
 }

@@ -1,15 +1,11 @@
 import json
+import ../testing/moves { pass_day }
 import ./hall { by_bay }
 import ./reign { Refusal, Reign, staged }
 
 const open = Levers { is_open: true }
 const lit = Levers { is_lit: true }
 const open_and_lit = Levers { is_open: true, is_lit: true }
-
-fn pass_day(edit reign: Reign) {
-  reign.play_day([])
-  reign.pass_night()
-}
 
 fn left_cold(reign: Reign) -> List<Bay> { Bay.all.filter(bay => reign.is_left_cold(bay)) }
 

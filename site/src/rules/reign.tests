@@ -1,21 +1,11 @@
+import ../testing/moves { answer_all_as_asked, answer_as_asked, pass_day }
 import ./ledger { without_grace }
 import ./promise { Status }
 import ./terms { Timing }
 
-fn grant_next(edit reign: Reign) {
-  petition = copy reign.audience[0]
-  reign.seal(petition, petition.ask)
-}
-
-fn skip_day(edit reign: Reign) {
-  reign.play_day(reign.clashes_today())
-  reign.pass_night()
-}
-
 fn promised_both() -> Reign {
   var reign = Reign(1)
-  grant_next(edit reign)
-  grant_next(edit reign)
+  answer_all_as_asked(edit reign)
   reign
 }
 
@@ -42,8 +32,8 @@ test "a worthless or far-off promise isn't taken" {
 
 test "a day with a clash isn't played until the warning has been heard" {
   var reign = promised_both()
-  skip_day(edit reign)
-  skip_day(edit reign)
+  pass_day(edit reign)
+  pass_day(edit reign)
   expect reign.audience.map(petition => petition.person.village) == [:threshold]
   expect reign.play_day([]) fails Refusal.unwarned
   reign.play_day(reign.clashes_today())
@@ -68,7 +58,7 @@ test "a furnace burns a sack, and none is lit from an empty cellar" {
   var reign = Reign(1)
   for _ in 0..2 {
     for bay in Bay.all { reign.set_levers(bay, Levers { is_lit: true }) }
-    skip_day(edit reign)
+    pass_day(edit reign)
   }
 
   expect reign.coal == 0 and fuel_for(reign.levers) == 0
@@ -96,7 +86,7 @@ pub fn staged(day: Day, cloud: Cloud, coal: Int, asks: [Terms]) -> Reign {
 
   var reign = Reign(seed)
   while reign.day < day {
-    skip_day(edit reign)
+    pass_day(edit reign)
     reign.loyalties = Loyalties { levels: [100; 6] }
   }
 
@@ -124,11 +114,11 @@ test "with grace, the old day still keeps a promise that's due by a day, but not
     (Timing.on_day, 2, Status.ended(:kept, 2)),
   )
   var reign = staged(1, 0, 6, [Terms { deed: :open_vent, timing, deadline: 1 }])
-  grant_next(edit reign)
+  answer_as_asked(edit reign)
   reign.beg_grace(1)
   for day in 1..=2 {
     reign.set_levers(:middle, Levers { is_open: day == done_on })
-    skip_day(edit reign)
+    pass_day(edit reign)
   }
 
   expect reign.ledger.promises[0].status == status
@@ -140,12 +130,12 @@ test "grace crosses into the next season, but never leaves the almanac" {
   var reign = staged(made_on, 0, 6, [
     Terms { deed: :open_vent, timing: each(Timing.on_day, :by_day), deadline },
   ])
-  grant_next(edit reign)
+  answer_as_asked(edit reign)
   loop {
     expect reign.can_beg_grace(1) == (reign.day >= first_offered)
     if reign.day == deadline { break }
     reign.loyalties = Loyalties {}
-    skip_day(edit reign)
+    pass_day(edit reign)
   }
 
   if deadline == 24 {
@@ -159,7 +149,7 @@ test "grace crosses into the next season, but never leaves the almanac" {
 test "a village grants grace after its release is spent, and with its last loyalty" {
   rain = Terms { deed: :rain, timing: :by_day, deadline: 3 }
   var reign = staged(1, 0, 6, [rain, rain])
-  for _ in 0..2 { grant_next(edit reign) }
+  answer_all_as_asked(edit reign)
   reign.beg_release(1)
   expect reign.beg_grace(1) fails Refusal.no_grace
   reign.loyalties = Loyalties { levels: [2; 6] }
@@ -170,7 +160,7 @@ test "a village grants grace after its release is spent, and with its last loyal
 test "a save is refused if its grace runs past the end of the year" {
   deadline = each(23, 24)
   var reign = staged(19, 0, 6, [Terms { deed: :snow, timing: :on_day, deadline }])
-  grant_next(edit reign)
+  answer_as_asked(edit reign)
   saved = json.encode(reign).replace(`"has_grace":false`, `"has_grace":true`)
   expect (json.try_decode<Reign>(saved) is none) == (deadline == 24)
 }

@@ -1,4 +1,5 @@
 // Whole reigns, played by stewards of different temper. They show that care is rewarded.
+import ../testing/moves { answer_all_as_asked, pass_day }
 import ./hall { Bay, Levers, all_levers }
 import ./reign { Reign, fuel_for }
 
@@ -8,8 +9,7 @@ pub type Temper = idle | glib | careful
 fn tried(reign: Reign, bay: Bay, levers: Levers) -> Reign? {
   var next = copy reign
   next.set_levers(bay, levers) catch _ { return none }
-  next.play_day(next.clashes_today())
-  next.pass_night()
+  pass_day(edit next, may_clash: true)
   next
 }
 
@@ -23,9 +23,7 @@ fn prospects(reign: Reign, bay: Bay, levers: Levers, days_ahead: Int) -> Int {
 pub fn govern(seed: Int, temper: Temper, until_day: Int = 25) -> Reign {
   var reign = Reign(seed)
   while reign.phase == :morning and reign.day < until_day {
-    if temper != :idle {
-      for petition in copy reign.audience { reign.seal(petition, petition.ask) }
-    }
+    if temper != :idle { answer_all_as_asked(edit reign) }
 
     if temper == :careful {
       for bay in Bay.all {
@@ -34,8 +32,7 @@ pub fn govern(seed: Int, temper: Temper, until_day: Int = 25) -> Reign {
       }
     }
 
-    reign.play_day(reign.clashes_today())
-    reign.pass_night()
+    pass_day(edit reign, may_clash: true)
   }
 
   reign

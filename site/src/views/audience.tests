@@ -1,5 +1,6 @@
 import test_tabs { css, open_tab }
 import ../playing { assemble, promise, resume, wedding_morning }
+import ../testing/moves { answer_as_asked, pass_day }
 
 with test_tabs
 
@@ -15,11 +16,10 @@ test "petitioners come one at a time, and a refusal costs their village" {
 test "a returning petitioner quotes the last promise that they were given" {
   var reign = wedding_morning()
   while reign.audience.first()?.person != :hob {
-    if reign.audience.first() is some(petition) {
-      reign.seal(copy petition, copy petition.ask)
+    if reign.audience.is_empty() {
+      pass_day(edit reign, may_clash: true)
     } else {
-      reign.play_day(reign.clashes_today())
-      reign.pass_night()
+      answer_as_asked(edit reign)
     }
   }
 

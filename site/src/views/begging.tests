@@ -6,6 +6,7 @@ import ../playing {
 }
 import ../rules/reign { staged }
 import ../rules/terms { Terms }
+import ../testing/moves { answer }
 
 with test_tabs
 
@@ -121,7 +122,7 @@ test "grace at a season's end is offered only once the next season is in the alm
   )
   terms = Terms { deed: :open_vent, timing: :on_day, deadline }
   var reign = staged(today, 0, 6, [terms])
-  reign.seal(copy reign.audience[0], terms)
+  answer(edit reign, terms)
   tab = resume(reign)
   expect tab.count(offers) == Int(new_day is not none)
   day = new_day else return

@@ -3,6 +3,7 @@ import ../playing {
   eventful_morning, eventful_words, loyalties, play_day, promise, resume, wedding_morning,
 }
 import ../rules/stewards { govern }
+import ../testing/moves { answer_all_as_asked }
 
 with test_tabs
 
@@ -93,7 +94,7 @@ test "the clerk sees a revolt coming, and the chronicle records it" {
 test "the clerk names each promise that a deposal will break, as the chronicle then does" {
   set_time_limit(120s)
   var reign = govern(1, :glib, until_day: 13)
-  for petition in copy reign.audience { reign.seal(petition, petition.ask) }
+  answer_all_as_asked(edit reign)
   tab = resume(reign)
   tab.click("Play the day")
   words = reign.ledger.promises.map(made => "No. {made.number}: “{made.pledge.words}”")
