@@ -1,7 +1,7 @@
 import ../testing/moves { answer, pass_day }
+import ../testing/stewards { govern }
 import ./hall { Bay, Levers, Village }
 import ./reign { staged }
-import ./stewards { govern }
 import ./terms { Condition, Omen, Timing }
 
 test "the clerk suggests no way out when the other promise takes up every day" {

@@ -1,64 +1,14 @@
 // An erratic steward plays at random. Then an auditor, who shares none of the ledger's code, reads
 // the diary and works out how and when each promise should have ended.
 import json
-import random { Rng }
-import ./calendar { horizon }
-import ./hall { Bay, Levers, Village }
+import random
+import ../testing/samples { pick }
+import ../testing/stewards { erratic_stages }
+import ./hall { Village }
 import ./promise { Ending, Promise }
 import ./reign { Entry, Reign }
 import ./remarks { remark_on }
-import ./terms { Condition, Deed, Omen, Terms, Timing }
-
-pub fn pick<T: Copy + Owned>(edit rng: Rng, items: [T]) -> T { items[rng.below(items.size)] }
-
-fn erratic_terms(ask: Terms, reign: Reign, edit rng: Rng) -> Terms {
-  recent = reign.ledger.promises.size - rng.below(3)
-  omen = Condition.weather(pick(edit rng, Omen.all), pick(edit rng, Village.all))
-  conditions: List<Condition?> = [none, ask.condition, omen, :kept(recent), :broken(recent)]
-  Terms {
-    deed: if rng.chance(0.7) { ask.deed } else { pick(edit rng, Deed.all) },
-    timing: pick(edit rng, Timing.all),
-    deadline: (ask.deadline + rng.between(-2, 2)).clamp(reign.day, horizon(reign.day)),
-    condition: pick(edit rng, conditions),
-  }
-}
-
-// Returns the reign as it stood at each stage. Many of these moves are against the rules, and the
-// steward just shrugs when one is refused.
-pub fn erratic_stages(seed: Int) -> List<Reign> {
-  var reign = Reign(seed), rng = random.new(seed)
-  var stages: List<Reign> = [reign]
-  while reign.phase == :morning {
-    for petition in copy reign.audience {
-      for _ in 0..3 {
-        reign.seal(petition, erratic_terms(petition.ask, reign, edit rng)) catch _ {}
-      }
-
-      stages.push(reign)
-    }
-
-    if rng.chance(0.2) {
-      reign.beg_release(reign.ledger.promises.size - rng.below(3)) catch _ {}
-    }
-
-    if rng.chance(0.4) {
-      stages.push(reign)
-      reign.beg_grace(reign.ledger.promises.size - rng.below(4)) catch _ {}
-    }
-
-    for bay in Bay.all {
-      reign.set_levers(bay, Levers { is_open: rng.chance(0.4), is_lit: rng.chance(0.3) }) catch _ {}
-    }
-
-    stages.push(reign)
-    reign.play_day(reign.clashes_today())
-    stages.push(reign)
-    reign.pass_night()
-    stages.push(reign)
-  }
-
-  stages
-}
+import ./terms { Condition, Terms }
 
 fn erratic_reign(seed: Int) -> Reign { erratic_stages(seed).last() else panic("no stages") }
 

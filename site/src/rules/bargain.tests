@@ -1,4 +1,4 @@
-import ./samples { pledge }
+import ../testing/samples { pledge }
 import ./terms { Deed }
 
 const wedding = Terms { deed: :dry, timing: :on_day, deadline: 5 }

@@ -1,12 +1,12 @@
 // Holds each question to what really follows a yes.
 import random { Rng }
 import ../testing/moves { answer_all_as_asked, pass_day }
-import ./audit { erratic_stages, pick }
+import ../testing/samples { pick, rainy, sunny }
+import ../testing/stewards { erratic_stages }
 import ./briefing { clashes_ahead, warning }
 import ./hall { Village }
 import ./ledger { Ledger }
 import ./reign { staged }
-import ./samples { rainy, sunny }
 import ./terms { Condition, Terms, Timing }
 
 // `warnings` has the paragraphs that follow the quotation and the price.

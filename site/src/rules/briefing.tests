@@ -1,7 +1,7 @@
-import ./audit { erratic_stages }
+import ../testing/samples { pledge }
+import ../testing/stewards { erratic_stages }
 import ./hall { Bay, Setting }
 import ./people { Person }
-import ./samples { pledge }
 
 fn warning_on_the_fifth(day: Day, bay: Bay, setting: Setting) -> Text {
   var ledger = Ledger()

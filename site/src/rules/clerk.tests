@@ -1,6 +1,6 @@
+import ../testing/samples { pledge, rainy }
 import ./ledger { Ledger }
 import ./promise { Pledge }
-import ./samples { pledge, rainy }
 
 fn ledger_of(pledges: [Pledge]) -> Ledger {
   var ledger = Ledger()

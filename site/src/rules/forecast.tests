@@ -1,10 +1,10 @@
 // Plans are pencilled at random into erratic reigns, and then played for real.
 import random { Rng }
-import ./audit { erratic_stages, pick }
+import ../testing/samples { pick }
+import ../testing/stewards { erratic_stages, govern }
 import ./briefing { concerns }
 import ./hall { Bay, Levers }
 import ./ledger { LedgerError }
-import ./stewards { govern }
 
 // Returns a morning or an evening of an erratic reign, with a plan for the days after it.
 fn planned(seed: Int) -> Reign {

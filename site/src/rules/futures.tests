@@ -1,6 +1,7 @@
 // Holds the clerk's cautions to what can really happen. Each test draws a few promises in one bay,
 // and then plays the next four days in every way that there is.
 import random { Rng }
+import ../testing/samples { pick }
 import ./advice { cautions }
 import ./briefing { clashes_ahead }
 import ./calendar { Day, date }
@@ -24,8 +25,6 @@ fn Trial.can_be(self, is_so: fn(Promise) -> Bool) -> Bool {
 fn Trial.clashes(self) -> List<Clash> {
   @futures.filter(reign => reign.phase == :morning).flat_map(clashes_ahead)
 }
-
-fn pick<T: Copy + Owned>(edit rng: Rng, items: [T]) -> T { items[rng.below(items.size)] }
 
 fn futures_of(morning: Reign, last_day: Int) -> List<Reign> {
   var found: List<Reign> = [morning]

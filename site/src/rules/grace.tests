@@ -1,7 +1,7 @@
 // Once a promise has had grace, everything goes on just as if it had named the new day at first.
 import ../testing/moves { answer }
+import ../testing/stewards { erratic_stages }
 import ./advice { cautions, objection }
-import ./audit { erratic_stages }
 import ./briefing { agenda, clashes_ahead }
 import ./forecast { Forecast }
 import ./petitions { petitions_on }

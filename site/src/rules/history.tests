@@ -1,5 +1,5 @@
 import ../testing/moves { answer, pass_day }
-import ./stewards { govern }
+import ../testing/stewards { govern }
 import ./terms { Terms }
 
 // Makes one promise to each of the first day's petitioners, plays that day and leaves.

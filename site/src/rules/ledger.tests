@@ -1,4 +1,17 @@
-import ./samples { pledge, rainy, sunny }
+import ../testing/samples { pledge, rainy, sunny }
+
+// Returns this ledger with each graced promise rewritten, as if it had named its new day at first.
+//
+// It's for reign.tests, and stays here since only ledger.stet and this file may write the list.
+pub fn without_grace(ledger: Ledger) -> Ledger {
+  promises = ledger.promises.map(promise => {
+    if not promise.has_grace { return promise }
+    terms = Terms { ..promise.pledge.terms, deadline: promise.pledge.terms.deadline + 1 }
+    Promise { ..promise, pledge: Pledge { ..promise.pledge, terms }, has_grace: false }
+  })
+
+  Ledger { ..ledger, promises }
+}
 
 fn statuses(ledger: Ledger) -> List<Status> { ledger.promises.map(promise => promise.status) }
 
@@ -60,15 +73,4 @@ test "closing the ledger breaks what's active, and drops what's waiting" {
   ledger.close(3)
   expect statuses(ledger)[..3]
     == [Status.ended(:kept, 2), :ended(:broken, 3), :ended(:never_triggered, 3)]
-}
-
-// Returns this ledger with each graced promise rewritten, as if it had named its new day at first.
-pub fn without_grace(ledger: Ledger) -> Ledger {
-  promises = ledger.promises.map(promise => {
-    if not promise.has_grace { return promise }
-    terms = Terms { ..promise.pledge.terms, deadline: promise.pledge.terms.deadline + 1 }
-    Promise { ..promise, pledge: Pledge { ..promise.pledge, terms }, has_grace: false }
-  })
-
-  Ledger { ..ledger, promises }
 }

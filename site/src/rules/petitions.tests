@@ -1,4 +1,4 @@
-import ./samples { pledge, sunny }
+import ../testing/samples { pledge, sunny }
 
 test "every reign opens with the barley and the wedding" (seed: Int) {
   asks = petitions_on(seed, 1, Ledger()).map(petition => (petition.person, petition.ask))

@@ -1,4 +1,4 @@
-import ./samples { day_with, pledge, rainy, sunny }
+import ../testing/samples { day_with, pledge, rainy, sunny }
 import ./terms { Deed, Omen, Timing }
 
 fn rain_promise(timing: Timing, condition: Condition? = none) -> Promise {

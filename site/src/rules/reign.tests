@@ -1,12 +1,28 @@
+import ../testing/mornings { answered_morning }
 import ../testing/moves { answer_all_as_asked, answer_as_asked, pass_day }
+import ../testing/stewards { govern }
 import ./ledger { without_grace }
 import ./promise { Status }
 import ./terms { Timing }
 
-fn promised_both() -> Reign {
-  var reign = Reign(1)
-  answer_all_as_asked(edit reign)
-  reign
+// Returns a morning on which Hob asks for each of these in turn. No wind blows for three nights,
+// and the villages are too loyal to rebel, or to stint on the tithe.
+//
+// Other files use this too. It can't join their fixtures in testing/, since it writes a Reign's
+// fields, and only reign.stet and this file may do that.
+pub fn staged(day: Day, cloud: Cloud, coal: Int, asks: [Terms]) -> Reign {
+  var seed = 0
+  while [0, 1, 2].any(night => wind_on(seed, day + night) != :still) { seed += 1 }
+
+  var reign = Reign(seed)
+  while reign.day < day {
+    pass_day(edit reign)
+    reign.loyalties = Loyalties { levels: [100; 6] }
+  }
+
+  audience =
+    List.filled_by(asks.size, id => Petition { id, person: :hob, ask: asks[id], speech: "" })
+  Reign { ..reign, audience, clouds: by_bay(_ => cloud), coal }
 }
 
 test "a promise buys loyalty at once, a refusal costs some, and nobody is answered twice" {
@@ -31,7 +47,7 @@ test "a worthless or far-off promise isn't taken" {
 }
 
 test "a day with a clash isn't played until the warning has been heard" {
-  var reign = promised_both()
+  var reign = answered_morning()
   pass_day(edit reign)
   pass_day(edit reign)
   expect reign.audience.map(petition => petition.person.village) == [:threshold]
@@ -47,7 +63,7 @@ test "a day with a clash isn't played until the warning has been heard" {
 }
 
 test "a village releases the steward only once" {
-  var reign = promised_both()
+  var reign = answered_morning()
   reign.beg_release(2)
   expect reign.loyalties.at(:underboard) == 33
   expect reign.beg_release(2) fails Refusal.favor_spent
@@ -66,37 +82,20 @@ test "a furnace burns a sack, and none is lit from an empty cellar" {
 }
 
 test "abdicating breaks all that's owed" {
-  var reign = promised_both()
+  var reign = answered_morning()
   reign.abdicate()
   expect reign.ledger.promises.all(promise => promise.status == :ended(:broken, 1))
   expect reign.play_day([]) fails Refusal.out_of_turn
 }
 
 test "a reign reads back as it was saved, unless it has been tampered with" {
-  saved = json.encode(promised_both())
-  expect json.try_decode<Reign>(saved) == promised_both()
+  saved = json.encode(answered_morning())
+  expect json.try_decode<Reign>(saved) == answered_morning()
   expect json.try_decode<Reign>(saved.replace(`"number":2`, `"number":1`)) is none
 }
 
-// Returns a morning on which Hob asks for each of these in turn. No wind blows for three nights,
-// and the villages are too loyal to rebel, or to stint on the tithe.
-pub fn staged(day: Day, cloud: Cloud, coal: Int, asks: [Terms]) -> Reign {
-  var seed = 0
-  while [0, 1, 2].any(night => wind_on(seed, day + night) != :still) { seed += 1 }
-
-  var reign = Reign(seed)
-  while reign.day < day {
-    pass_day(edit reign)
-    reign.loyalties = Loyalties { levels: [100; 6] }
-  }
-
-  audience =
-    List.filled_by(asks.size, id => Petition { id, person: :hob, ask: asks[id], speech: "" })
-  Reign { ..reign, audience, clouds: by_bay(_ => cloud), coal }
-}
-
 test "a day's grace costs 3, is given once, and leaves the rest of the reign alone" {
-  before = promised_both()
+  before = answered_morning()
   var reign = copy before
   reign.beg_grace(1)
   expect reign.beg_grace(each(0, 1, 3)) fails Refusal.no_grace
@@ -167,4 +166,17 @@ test "a save is refused if its grace runs past the end of the year" {
 
 pub fn as_if_promised_later(reign: Reign) -> Reign {
   Reign { ..reign, ledger: without_grace(reign.ledger) }
+}
+
+test "a steward who never touches a lever is deposed, and sooner for making promises" {
+  seed = each(0..8)
+  (idle, glib) = (govern(seed, :idle), govern(seed, :glib))
+  expect idle.phase is :over(:deposed(_)) and glib.phase is :over(:deposed(_))
+  expect glib.day < idle.day
+}
+
+test "a careful steward usually serves the year, and leaves the hall fonder" {
+  reigns = List.filled_by(8, seed => govern(seed, :careful))
+  expect reigns.count(reign => reign.phase == :over(:served) and reign.loyalties.total() > 6 * 35)
+    >= 6
 }

@@ -1,4 +1,4 @@
-import ./samples { pledge }
+import ../testing/samples { pledge }
 import ./terms { Omen }
 
 test "a plain promise names its deed, its place and its day" {

@@ -1,5 +1,6 @@
 import test_tabs { css, open_tab }
-import ../playing { assemble, promise, resume, wedding_morning }
+import ../playing { assemble, promise, resume }
+import ../testing/mornings { wedding_morning }
 import ../testing/moves { answer_as_asked, pass_day }
 
 with test_tabs

@@ -1,6 +1,6 @@
 import test_tabs { css, open_tab }
 import ../playing { resume }
-import ../rules/stewards { govern }
+import ../testing/stewards { govern }
 
 with test_tabs
 

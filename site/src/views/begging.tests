@@ -7,6 +7,7 @@ import ../playing {
 import ../rules/reign { staged }
 import ../rules/terms { Terms }
 import ../testing/moves { answer }
+import ../testing/old_saves { graceless_save }
 
 with test_tabs
 
@@ -152,39 +153,6 @@ test "two tabs that both say yes to one grace pay for it once" {
   expect loyalties(tab) == "35 35 41 38 35 35"
   expect tab.texts(css(".day-3 .mark")) == ["1"] and tab.texts(css(".day-4 .mark")) == ["2"]
 }
-
-const blank_day: Text = [
-  `{"west":{"is_open":false,"is_lit":false},"middle":{"is_open":false,"is_lit":false},`,
-  `"east":{"is_open":false,"is_lit":false}},`,
-].join("")
-
-// The game wrote this before it had grace.
-const graceless_save: Text = [
-  `{"seed":1,"day":2,"phase":"morning","ledger":{"promises":[{"number":1,"made_on":1,`,
-  `"pledge":{"holder":"hob","terms":{"deed":"rain","timing":"by_day","deadline":3},`,
-  `"words":"I will bring rain to Trencher by the 3rd of Spring.","worth":6,"is_hedged":false},`,
-  `"status":"active"}],"days_played":1},"audience":[{"id":2,"person":"gammer",`,
-  `"ask":{"deed":"warmth","timing":"by_day","deadline":6,"condition":{"broken":1}},`,
-  `"speech":"I’ve outlived eleven stewards by the crack of that door, and my knees remember each one. I’ve a wager that you’ll fail Hob Saltcellar. If you do, make it up to me."},`,
-  `{"id":3,"person":"tansy","ask":{"deed":"warmth","timing":"on_day","deadline":5},`,
-  `"speech":"The bees won’t get up. I’ve tried singing. I’ve tried being disappointed in them."}],`,
-  `"clouds":{"west":4,"middle":2,"east":2},"levers":`,
-  blank_day.repeat(1),
-  `"coal":6,"loyalties":{"levels":[35,35,41,32,35,35]},"refusals":1,"plan":{"days":[`,
-  blank_day.repeat(3),
-  `{"west":{"is_open":false,"is_lit":false},"middle":{"is_open":true,"is_lit":false},`,
-  `"east":{"is_open":false,"is_lit":false}},`,
-  blank_day.repeat(2),
-  `{"west":{"is_open":false,"is_lit":false},"middle":{"is_open":false,"is_lit":false},`,
-  `"east":{"is_open":false,"is_lit":true}},`,
-  blank_day.repeat(16),
-  `{"west":{"is_open":false,"is_lit":false},"middle":{"is_open":false,"is_lit":false},`,
-  `"east":{"is_open":false,"is_lit":false}}]},"diary":[{"played":{"day":1,"clouds":{"west":3,`,
-  `"middle":1,"east":1},"levers":{"west":{"is_open":false,"is_lit":false},`,
-  `"middle":{"is_open":false,"is_lit":false},"east":{"is_open":false,"is_lit":false}}},`,
-  `"before":{"levels":[35,35,41,35,35,35]},"after":{"levels":[35,35,41,32,35,35]},"unheard":1,`,
-  `"tithe":0}]}`,
-].join("")
 
 test "a save from before there was grace opens as it was left, and grace can be begged in it" {
   tab = open_tab("/")

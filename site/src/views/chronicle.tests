@@ -1,9 +1,8 @@
 import test_tabs { css, open_tab }
-import ../playing {
-  eventful_morning, eventful_words, loyalties, play_day, promise, resume, wedding_morning,
-}
-import ../rules/stewards { govern }
+import ../playing { loyalties, play_day, promise, resume }
+import ../testing/mornings { eventful_morning, eventful_words, wedding_morning }
 import ../testing/moves { answer_all_as_asked }
+import ../testing/stewards { govern }
 
 with test_tabs
 

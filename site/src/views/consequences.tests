@@ -1,7 +1,7 @@
 // What the questions for grace and release say that a yes will do.
 import test_tabs { BrowserTab, css, open_tab }
 import ../playing { loyalties, pencil, play_day, promise, resume }
-import ../rules/stewards { govern }
+import ../testing/stewards { govern }
 
 with test_tabs
 

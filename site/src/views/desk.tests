@@ -1,5 +1,6 @@
 import test_tabs { css, open_tab }
-import ../playing { play_day, promise, resume, wedding_morning }
+import ../playing { play_day, promise, resume }
+import ../testing/mornings { wedding_morning }
 
 with test_tabs
 

@@ -1,6 +1,7 @@
 import test_tabs { css, open_tab }
-import ../playing { loyalties, play_day, promise, resume, wedding_morning }
-import ../rules/stewards { govern }
+import ../playing { loyalties, play_day, promise, resume }
+import ../testing/mornings { wedding_morning }
+import ../testing/stewards { govern }
 
 with test_tabs
 

@@ -1,5 +1,6 @@
 import test_tabs { css, open_tab }
-import ../playing { eventful_morning, eventful_words, play_day, promise, resume }
+import ../playing { play_day, promise, resume }
+import ../testing/mornings { eventful_morning, eventful_words }
 
 with test_tabs
 

@@ -2,7 +2,7 @@ import test_tabs { css, open_tab }
 import ../playing {
   pencil, pencilled, play_day, play_on, predictions, promise, promised_both, resume,
 }
-import ../rules/stewards { govern }
+import ../testing/stewards { govern }
 
 with test_tabs
 

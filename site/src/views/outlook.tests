@@ -2,7 +2,7 @@ import test_tabs { BrowserTab, css, open_tab }
 import ../playing {
   clouds, pencil, pencil_too_many_fires, play_day, play_on, promised_both, resume, weather,
 }
-import ../rules/stewards { govern }
+import ../testing/stewards { govern }
 
 with test_tabs
 

@@ -1,8 +1,7 @@
 import test_tabs { css, open_blank_tab, open_tab }
-import ../playing {
-  eventful_words, loyalties, pencil, pencil_too_many_fires, pencilled, play_day, play_on,
-}
-import ../rules/plan { planless_save }
+import ../playing { loyalties, pencil, pencil_too_many_fires, pencilled, play_day, play_on }
+import ../testing/mornings { eventful_words }
+import ../testing/old_saves { planless_save }
 
 with test_tabs
 

@@ -1,6 +1,7 @@
 import test_tabs { css, open_tab }
-import ../playing { assemble, eventful_morning, play_day, promise, resume, wedding_morning }
-import ../rules/stewards { govern }
+import ../playing { assemble, play_day, promise, resume }
+import ../testing/mornings { eventful_morning, wedding_morning }
+import ../testing/stewards { govern }
 
 with test_tabs
 

@@ -1,6 +1,6 @@
 import test_tabs { css, open_tab }
 import ../playing { assemble, loyalties, pencil, play_on, predictions, promise, resume }
-import ../rules/stewards { govern }
+import ../testing/stewards { govern }
 
 with test_tabs
 

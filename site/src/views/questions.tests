@@ -1,6 +1,7 @@
 // Where a question opens, in a window that's too short for it.
 import test_tabs { BrowserTab, css, open_tab }
-import ../playing { play_on, promise, resume, wedding_morning }
+import ../playing { play_on, promise, resume }
+import ../testing/mornings { wedding_morning }
 
 with test_tabs
 

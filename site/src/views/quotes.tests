@@ -1,6 +1,7 @@
 import test_tabs { css }
-import ../playing { play_day, resume, wedding_morning }
-import ../rules/stewards { govern }
+import ../playing { play_day, resume }
+import ../testing/mornings { wedding_morning }
+import ../testing/stewards { govern }
 
 with test_tabs
 

@@ -1,7 +1,7 @@
 // Where the page is scrolled when a new reign begins.
 import test_tabs { BrowserTab, css, open_tab }
 import ../playing { resume }
-import ../rules/stewards { govern }
+import ../testing/stewards { govern }
 
 with test_tabs
 

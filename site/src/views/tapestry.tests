@@ -1,6 +1,6 @@
 import test_tabs { css, open_tab }
 import ../playing { play_day, promise }
-import ../rules/stewards { govern }
+import ../testing/stewards { govern }
 
 test "threads and weather are woven at the days when they happened" with test_tabs {
   tab = open_tab("/")

@@ -1,10 +1,11 @@
-// Values that the rules' tests build on.
-import ./calendar { Day }
-import ./hall { Levers, by_bay }
-import ./people { Person }
-import ./promise { Played, Pledge }
-import ./terms { Condition, Deed, Terms, Timing }
-import ./weather { Cloud }
+// Small values that the rules' tests build on.
+import random { Rng }
+import ../rules/calendar { Day }
+import ../rules/hall { Levers, by_bay }
+import ../rules/people { Person }
+import ../rules/promise { Played, Pledge }
+import ../rules/terms { Condition, Deed, Terms, Timing }
+import ../rules/weather { Cloud }
 
 pub fn pledge(
   holder: Person,
@@ -23,3 +24,5 @@ pub fn day_with(day: Day, cloud: Cloud, levers: Levers) -> Played {
 pub fn rainy(day: Day) -> Played { day_with(day, 4, Levers { is_open: true, is_lit: true }) }
 
 pub fn sunny(day: Day) -> Played { day_with(day, 0, Levers {}) }
+
+pub fn pick<T: Copy + Owned>(edit rng: Rng, items: [T]) -> T { items[rng.below(items.size)] }
