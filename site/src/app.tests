@@ -1,5 +1,5 @@
 import test_tabs { css, open_tab }
-import ./playing { play_day, resume }
+import ./testing/page_steps { abdicate, assemble_as_asked, play_day, resume }
 import ./testing/stewards { govern }
 
 with test_tabs
@@ -17,8 +17,7 @@ test "the court and the chronicle both fit a phone" {
   tab = resume(govern(1, :glib, until_day: 7))
   tab.resize(360, 740)
   expect not tab.overflows_horizontally(css("html"))
-  tab.click("Abdicate")
-  tab.click("Give them up")
+  abdicate(tab)
   expect tab.is_visible("Begin a new reign") and not tab.overflows_horizontally(css("html"))
 }
 
@@ -34,8 +33,7 @@ test "in a reign that's played from the page, each promise is chronicled as it w
   var drafts = List<Text>()
   while not tab.is_visible("Begin a new reign") {
     while tab.is_visible("Seal the promise") {
-      tab.click(css(".deeds .asked"))
-      tab.click(css(".days .asked"))
+      assemble_as_asked(tab)
       drafts.extend(tab.texts(css(".draft q")))
       tab.click("Seal the promise")
     }

@@ -2,6 +2,7 @@
 // the diary and works out how and when each promise should have ended.
 import json
 import random
+import ../testing/page_steps { weather }
 import ../testing/samples { pick }
 import ../testing/stewards { erratic_stages }
 import ./hall { Village }

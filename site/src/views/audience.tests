@@ -1,7 +1,7 @@
 import test_tabs { css, open_tab }
-import ../playing { assemble, promise, resume }
 import ../testing/mornings { wedding_morning }
 import ../testing/moves { answer_as_asked, pass_day }
+import ../testing/page_steps { assemble, beg_release, promise, resume }
 
 with test_tabs
 
@@ -34,8 +34,7 @@ test "a half-made promise can't be sealed once the one that it hangs on is relea
   promise(tab, "Rain", "By", "3rd of Spring")
   tab.type("Condition", "If I keep my word to Hob Saltcellar (No. 1)")
   assemble(tab, "Dry weather", "On", "3rd of Spring")
-  tab.click("Beg release from No. 1")
-  tab.click(css("dialog button", text: "Beg release"))
+  beg_release(tab, 1)
   expect tab.is_visible("That promise has ended. Choose another condition.")
   expect tab.is_disabled("Seal the promise")
 

@@ -1,5 +1,5 @@
 import test_tabs { css, open_tab }
-import ../playing { resume }
+import ../testing/page_steps { resume }
 import ../testing/stewards { govern }
 
 with test_tabs

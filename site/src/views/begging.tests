@@ -1,36 +1,30 @@
 // Begging a day's grace, from the ledger and from the clerk's desk.
-import test_tabs { BrowserTab, css, open_tab }
-import ../playing {
-  assemble, loyalties, pencil, pencilled, play_day, play_on, predictions, promise, promised_both,
-  resume,
-}
+import test_tabs { css, open_tab }
 import ../rules/reign { staged }
 import ../rules/terms { Terms }
 import ../testing/moves { answer }
 import ../testing/old_saves { graceless_save }
+import ../testing/page_steps {
+  abdicate, assemble, beg_grace, loyalties, open_and_promise_both, open_save, pencil, pencilled,
+  play_day, play_on, predictions, promise, resume, save_in, yes_to_grace, yes_to_release,
+}
 
 with test_tabs
 
 const offers = css(`button[aria-label^="Beg a day"]`)
-const yes = css("dialog button", text: "Beg a day’s grace")
-
-fn beg_grace(tab: BrowserTab, number: Int) {
-  tab.click("Beg a day’s grace for No. {number}")
-  tab.click(yes)
-}
 
 test "grace is asked about first, lasts through a reload, and gives the cloud its day" {
   set_time_limit(120s)
   tab = open_tab("/")
   promise(tab, "Rain", "By", "2nd of Spring")
-  saved = tab.stored(:local, "reign")
+  saved = save_in(tab)
   tab.click("Beg a day’s grace for No. 1")
   expect tab.has_text(
     css("dialog"),
     "It costs 3 loyalty in Trencher, and makes this due by the 3rd of Spring.",
   )
   if each(true, false) { tab.click("Stand by it") } else { tab.press("escape") }
-  expect tab.stored(:local, "reign") == saved and loyalties(tab) == "35 35 41 35 35 35"
+  expect save_in(tab) == saved and loyalties(tab) == "35 35 41 35 35 35"
   expect predictions(tab) == ["No. 1 (Hob Saltcellar) would be broken on the 2nd of Spring."]
 
   beg_grace(tab, 1)
@@ -74,7 +68,7 @@ test "the desk offers grace just when a promise will be broken, and breaking it 
   expect tab.texts(css(".desk .verdict")) == ["Will be broken"]
 
   tab.click(on_desk)
-  tab.click(yes)
+  tab.click(yes_to_grace)
   expect tab.texts(css(".desk .verdict")) == ["Not done yet"]
   play_on(tab, 1)
   expect tab.texts(css(".desk .verdict")) == ["Will be broken"] and tab.count(offers) == 0
@@ -89,10 +83,9 @@ test "a graced promise can still be released, at the same cost" {
   beg_grace(tab, 1)
   tab.click("Beg release from No. 1")
   expect tab.has_text(css("dialog"), "It costs 8 loyalty")
-  tab.click(css("dialog button", text: "Beg release"))
+  tab.click(yes_to_release)
   expect loyalties(tab) == "35 35 30 35 35 35"
-  tab.click("Abdicate")
-  tab.click("Give them up")
+  abdicate(tab)
   expect tab.texts(css(".entries .verdict")) == ["Released"]
   expect tab.texts(css(".entries small")) == ["1st of Spring"]
 }
@@ -145,19 +138,17 @@ test "a draft that hangs on a promise has to allow for its grace" {
 }
 
 test "two tabs that both say yes to one grace pay for it once" {
-  (tab, other) = (promised_both(), open_tab("/"))
+  (tab, other) = (open_and_promise_both(), open_tab("/"))
   tab.click("Beg a day’s grace for No. 2")
   beg_grace(other, 2)
-  tab.click(yes)
+  tab.click(yes_to_grace)
   expect tab.is_visible("That moment has passed, Steward.")
   expect loyalties(tab) == "35 35 41 38 35 35"
   expect tab.texts(css(".day-3 .mark")) == ["1"] and tab.texts(css(".day-4 .mark")) == ["2"]
 }
 
 test "a save from before there was grace opens as it was left, and grace can be begged in it" {
-  tab = open_tab("/")
-  tab.store(:local, "reign", graceless_save)
-  tab.reload()
+  tab = open_save(graceless_save)
   expect tab.texts(css(".ledger q")) == ["I will bring rain to Trencher by the 3rd of Spring."]
   expect tab.texts(css(".day-3 .mark")) == ["1"] and tab.count(css(".grace")) == 0
   expect loyalties(tab) == "35 35 41 32 35 35"
@@ -165,7 +156,7 @@ test "a save from before there was grace opens as it was left, and grace can be 
   expect pencilled(tab, "1st of Summer") == ["East furnace"]
 
   beg_grace(tab, 1)
-  expect tab.stored(:local, "reign")
+  expect save_in(tab)
     == graceless_save
       .replace(`"status":"active"`, `"status":"active","has_grace":true`)
       .replace(`"loyalties":{"levels":[35,35,41,`, `"loyalties":{"levels":[35,35,38,`)

@@ -1,17 +1,17 @@
 import test_tabs { css, open_tab }
-import ../playing { loyalties, play_day, promise, resume }
 import ../testing/mornings { eventful_morning, eventful_words, wedding_morning }
 import ../testing/moves { answer_all_as_asked }
+import ../testing/page_steps {
+  abdicate, assemble_as_asked, begin_anew, loyalties, play_day, play_on, promise, resume,
+}
 import ../testing/stewards { govern }
 
 with test_tabs
 
 test "the chronicle quotes each promise, and says how it ended" {
   tab = resume(wedding_morning())
-  play_day(tab)
-  tab.click("Next morning")
-  tab.click("Abdicate")
-  tab.click("Give them up")
+  play_on(tab, 1)
+  abdicate(tab)
   expect tab.texts(css(".tallies li")) == ["1 Kept", "1 Broken", "0 Released", "0 Never triggered"]
   expect tab.is_visible("Steward the Sparing")
   expect tab.has_text(css(".account"), "On the 4th of Spring, you left the keys")
@@ -26,8 +26,7 @@ test "the chronicle quotes each promise, and says how it ended" {
 
 test "the chronicle, its tapestry and its copy each give all four endings, and the very words" {
   tab = resume(eventful_morning())
-  tab.click("Abdicate")
-  tab.click("Give them up")
+  abdicate(tab)
   holders = ["Hob Saltcellar", "Wren Trestle", "Gammer Latch", "Tansy Castor", "Bram Bristle"]
   endings: List<Text> = ["Kept", "Never triggered", "Broken", "Released", "Broken"]
   dates = ["2nd", "2nd", "3rd", "3rd", "4th"].map(nth => "{nth} of Spring")
@@ -52,8 +51,7 @@ test "abdicating breaks what's owed, and a new reign starts clean" {
   promise(tab, "Rain", "By", "3rd of Spring")
   tab.click("Abdicate")
   tab.click("Stay")
-  tab.click("Abdicate")
-  tab.click("Give them up")
+  abdicate(tab)
   expect tab.is_visible("Steward the Forsworn")
   expect tab.texts(css(".memorials small")) == [34, 34, 26, 34, 34, 34].map(n => "loyalty {n}")
 
@@ -64,8 +62,7 @@ test "abdicating breaks what's owed, and a new reign starts clean" {
       "No. 1, to Hob Saltcellar: “I will bring rain to Trencher by the 3rd of Spring.”\nBroken, 1st of Spring."
     )
 
-  tab.click("Begin a new reign")
-  tab.click("Begin anew")
+  begin_anew(tab)
   expect tab.is_visible("You’ve promised nothing.") and loyalties(tab) == "35 35 35 35 35 35"
 }
 
@@ -115,8 +112,7 @@ test "the clerk names each promise that a deposal will break, as the chronicle t
 test "the clerk names a promise that's set off on the evening of a deposal, which breaks it" {
   set_time_limit(120s)
   tab = resume(govern(1, :idle, until_day: 20))
-  tab.click(css(".deeds .asked"))
-  tab.click(css(".days .asked"))
+  assemble_as_asked(tab)
   words = tab.texts(css(".draft q"))[0]
   tab.click("Seal the promise")
   tab.click("Play the day")
@@ -140,8 +136,7 @@ test "one press of Begin a new reign doesn't erase the chronicle" {
 test "a late yes doesn't erase the reign that another tab has begun" {
   (tab, other) = (resume(govern(1, :glib)), open_tab("/"))
   tab.click("Begin a new reign")
-  other.click("Begin a new reign")
-  other.click("Begin anew")
+  begin_anew(other)
   promise(other, "Rain", "By", "3rd of Spring")
   tab.click("Begin anew")
   expect tab.is_visible("That moment has passed, Steward.")
@@ -150,8 +145,7 @@ test "a late yes doesn't erase the reign that another tab has begun" {
 
 test "a doubter doesn't say that it never came to that, when leaving office broke the promise" {
   tab = resume(govern(1, :glib, until_day: 3))
-  tab.click("Abdicate")
-  tab.click("Give them up")
+  abdicate(tab)
   expect tab.texts(css(".entries .verdict"))[..3] == ["Broken", "Broken", "Never triggered"]
   expect tab.texts(css(".entries .remark"))[2]
     == "You told me, If I break my word to Hob Saltcellar (No. 1) before the 6th of Spring, "

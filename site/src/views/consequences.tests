@@ -1,6 +1,9 @@
 // What the questions for grace and release say that a yes will do.
 import test_tabs { BrowserTab, css, open_tab }
-import ../playing { loyalties, pencil, play_day, promise, resume }
+import ../testing/page_steps {
+  beg_grace, loyalties, pencil, play_day, promise, promise_as_asked, resume, save_in,
+  yes_to_release,
+}
 import ../testing/stewards { govern }
 
 with test_tabs
@@ -11,11 +14,11 @@ const second_lapses = "No. 2 would never be triggered, at a cost of 6 in Underbo
 
 // Reads a question, says no, and returns whatever followed the sentence about its price.
 fn warnings(tab: BrowserTab, button: Str) -> Text {
-  saved = tab.stored(:local, "reign")
+  saved = save_in(tab)
   tab.click(button)
   question = tab.texts(css("dialog p"))[0]
   tab.click("Stand by it")
-  expect tab.stored(:local, "reign") == saved
+  expect save_in(tab) == saved
 
   price_ends = if button.contains("grace") { "grace only once." } else { "once in your reign." }
   (question.cut_text(price_ends).1 else panic("it gave no price")).trim()
@@ -29,9 +32,7 @@ fn promise_if_first_is_kept(tab: BrowserTab, day: Str) {
 test "the questions for grace and release say when you'd be deposed today" {
   set_time_limit(120s)
   tab = resume(govern(1, :idle, until_day: 20))
-  tab.click(css(".deeds .asked"))
-  tab.click(css(".days .asked"))
-  tab.click("Seal the promise")
+  promise_as_asked(tab)
   tab.type("Condition", "Come what may ★")
   promise(tab, "Vent open", "On", "4th of Winter")
   tab.click("Middle furnace")
@@ -68,7 +69,7 @@ test "the question for a release names a promise that it would doom, which then 
 
   tab.click("Beg release from No. 1")
   expect tab.has_text(css("dialog"), "It costs 8 loyalty")
-  tab.click(css("dialog button", text: "Beg release"))
+  tab.click(yes_to_release)
   play_day(tab)
   expect tab.texts(css(".report .verdict")) == ["Never triggered −6"]
   expect loyalties(tab) == "35 35 33 31 35 35"
@@ -81,7 +82,6 @@ test "the question for grace gives a clash on the new day, as the desk then does
   clash = "On the 3rd of Spring, No. 1 (Hob Saltcellar) needs the Middle vent open, and No. 2 (Wren Trestle) needs it shut."
   expect warnings(tab, grace_for_1) == clash and warnings(tab, grace_for_2) == ""
 
-  tab.click(grace_for_1)
-  tab.click(css("dialog button", text: "Beg a day’s grace"))
+  beg_grace(tab, 1)
   expect tab.texts(css(".clash")) == [clash] and loyalties(tab) == "35 35 38 41 35 35"
 }

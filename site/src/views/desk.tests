@@ -1,6 +1,6 @@
 import test_tabs { css, open_tab }
-import ../playing { play_day, promise, resume }
 import ../testing/mornings { wedding_morning }
+import ../testing/page_steps { open_and_promise_both, play_on, promise, resume, yes_to_release }
 
 with test_tabs
 
@@ -50,16 +50,12 @@ test "two promises that clash for days on end are posted once, by the first of t
 }
 
 test "clashes in two bays are both on the desk, and both in the question" {
-  tab = open_tab("/")
-  promise(tab, "Rain", "By", "3rd of Spring")
-  promise(tab, "Dry weather", "On", "3rd of Spring")
-  play_day(tab)
-  tab.click("Next morning")
+  tab = open_and_promise_both()
+  play_on(tab, 1)
   tab.type("Condition", "Come what may")
   promise(tab, "Warmth", "Every day through", "5th of Spring")
   tab.click("West furnace")
-  play_day(tab)
-  tab.click("Next morning")
+  play_on(tab, 1)
   promise(tab, "Rain", "Every day through", "1st of Summer")
 
   western_clash =
@@ -78,7 +74,7 @@ test "a release costs what the page says, and clears the clash" {
 
   tab.click(css(".desk button", text: "Beg release"))
   expect tab.has_text(css("dialog"), "It costs 8 loyalty, and Trencher will do it only once")
-  tab.click(css("dialog button", text: "Beg release"))
+  tab.click(yes_to_release)
   expect tab.count(css(".clash")) == 0 and tab.texts(css(".loyalty"))[2] == "{before - 8}"
   tab.click("Play the day")
   expect not tab.is_visible("Play it anyway")

@@ -1,14 +1,12 @@
 import test_tabs { css, open_tab }
-import ../playing { loyalties, play_day, promise, resume }
 import ../testing/mornings { wedding_morning }
+import ../testing/page_steps { loyalties, open_and_promise_both, play_day, promise, resume }
 import ../testing/stewards { govern }
 
 with test_tabs
 
 test "brewing the rain a day early keeps both of the first promises" {
-  tab = open_tab("/")
-  promise(tab, "Rain", "By", "3rd of Spring")
-  promise(tab, "Dry weather", "On", "3rd of Spring")
+  tab = open_and_promise_both()
   tab.click("Middle furnace")
   tab.click("Play the day")
   expect tab.texts(css(".coal b")) == ["5 sacks"] and tab.is_disabled("Middle vent")

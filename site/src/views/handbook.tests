@@ -1,5 +1,5 @@
 import test_tabs { css, open_tab }
-import ../playing { play_day }
+import ../testing/page_steps { open_save, play_day, save_in }
 
 with test_tabs
 
@@ -37,16 +37,14 @@ test "the handbook gives the recipes that promises are judged by" {
 }
 
 test "a damaged save starts a new reign, and says so" {
-  tab = open_tab("/")
-  tab.store(:local, "reign", `{"day":99}`)
-  tab.reload()
+  tab = open_save(`{"day":99}`)
   expect tab.has_text(css(".welcome"), "couldn’t be read") and tab.is_visible("day 1 of 24")
 }
 
 test "an evening's save that has lost its diary doesn't leave the steward stuck" {
   tab = open_tab("/")
   play_day(tab)
-  saved = tab.stored(:local, "reign") else panic("nothing was saved")
+  saved = save_in(tab) else panic("nothing was saved")
   tab.store(:local, "reign", saved.replace(`"diary"`, `"dairy"`))
   tab.reload()
   expect tab.is_visible("Play the day") and tab.has_text(css(".welcome"), "couldn’t be read")

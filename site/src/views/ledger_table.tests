@@ -1,6 +1,6 @@
 import test_tabs { css, open_tab }
-import ../playing { play_day, promise, resume }
 import ../testing/mornings { eventful_morning, eventful_words }
+import ../testing/page_steps { beg_release, play_day, promise, resume, yes_to_release }
 
 with test_tabs
 
@@ -13,8 +13,7 @@ test "the ledger follows a promise and the one that hangs on it to their ends" {
   expect tab.texts(css(".ledger .verdict")) == ["Active", "Waiting"]
   expect tab.texts(css(".ledger td small")) == ["Trencher", "Underboard"]
 
-  tab.click("Beg release from No. 1")
-  tab.click(css("dialog button", text: "Beg release"))
+  beg_release(tab, 1)
   expect tab.texts(css(".ledger .verdict")) == ["Waiting", "Released"]
   expect not tab.is_visible("Beg release from No. 1")
 
@@ -34,7 +33,7 @@ test "begging release quotes the promise that was picked, and releases just that
   tab.click("Beg release from No. 5")
   expect tab.has_text(css("dialog"), "Beg Bram Bristle to release you?")
   expect tab.has_text(css("dialog"), "“{eventful_words[4]}”")
-  tab.click(css("dialog button", text: "Beg release"))
+  tab.click(yes_to_release)
   expect tab.texts(css(".ledger .verdict"))
     == ["Active", "Kept", "Never triggered", "Broken", "Released", "Released"]
   expect tab.texts(css(".ledger q"))[1..] == eventful_words

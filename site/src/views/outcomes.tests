@@ -1,6 +1,6 @@
 import test_tabs { css, open_tab }
-import ../playing {
-  pencil, pencilled, play_day, play_on, predictions, promise, promised_both, resume,
+import ../testing/page_steps {
+  open_and_promise_both, pencil, pencilled, play_day, play_on, predictions, promise, resume,
 }
 import ../testing/stewards { govern }
 
@@ -12,7 +12,7 @@ const demands =
   "No. 1 (Hob Saltcellar) needs the Middle vent open, and No. 2 (Wren Trestle) needs it shut."
 
 test "a clash and two endings are forecast, and both promises still stand" {
-  tab = promised_both()
+  tab = open_and_promise_both()
   expect tab.texts(css(".outcomes li")) == [
     wedding_clash,
     "No. 1 (Hob Saltcellar) would be broken on the 3rd of Spring.",
@@ -26,7 +26,7 @@ test "a clash and two endings are forecast, and both promises still stand" {
 }
 
 test "a clash that the plan would avoid isn't forecast, and stays posted" {
-  tab = promised_both()
+  tab = open_and_promise_both()
   tab.click("Middle furnace")
   pencil(tab, "2nd of Spring", ["Middle vent"])
   expect tab.texts(css(".outcomes li")) == [
@@ -78,7 +78,7 @@ test "the revolt is forecast, and the days after it can still be pencilled" {
 
 test "the notes have a row of their own below the coal, which is headed as promises" {
   set_time_limit(120s)
-  tab = promised_both()
+  tab = open_and_promise_both()
   tab.resize(1280, 800)
   heading = tab.bounding_box(css(".legend span", text: "Promises"))
   coal = tab.bounding_box(css(".day-3 .sacks"))

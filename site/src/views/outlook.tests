@@ -1,6 +1,6 @@
 import test_tabs { BrowserTab, css, open_tab }
-import ../playing {
-  clouds, pencil, pencil_too_many_fires, play_day, play_on, promised_both, resume, weather,
+import ../testing/page_steps {
+  clouds, open_and_promise_both, pencil, pencil_too_many_fires, play_day, play_on, resume, weather,
 }
 import ../testing/stewards { govern }
 
@@ -11,7 +11,7 @@ fn coal_by_night(tab: BrowserTab) -> List<Int> {
 }
 
 test "with nothing pencilled, the clouds pile up and the tithes come in" {
-  tab = promised_both()
+  tab = open_and_promise_both()
   expect [2, 3, 4].map(day => clouds(tab, day)) == ["4 2 2", "5 3 3", "6 4 0"]
   expect weather(tab, 4) == ["Thunder −5", "Overcast", "Sunshine"]
   expect tab.count(css(".day-4 .harsh")) == 1 and tab.count(css(".day-4 .in-west .harsh")) == 1
@@ -23,7 +23,7 @@ test "with nothing pencilled, the clouds pile up and the tithes come in" {
 }
 
 test "the forecast follows today's levers and the plan, and lasts through a reload and the evening" {
-  tab = promised_both()
+  tab = open_and_promise_both()
   tab.click("Middle furnace")
   pencil(tab, "2nd of Spring", ["Middle vent"])
   match each(0..3) {

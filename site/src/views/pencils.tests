@@ -1,7 +1,10 @@
 import test_tabs { css, open_blank_tab, open_tab }
-import ../playing { loyalties, pencil, pencil_too_many_fires, pencilled, play_day, play_on }
 import ../testing/mornings { eventful_words }
 import ../testing/old_saves { planless_save }
+import ../testing/page_steps {
+  abdicate, begin_anew, loyalties, open_save, pencil, pencil_too_many_fires, pencilled, play_day,
+  play_on,
+}
 
 with test_tabs
 
@@ -58,17 +61,13 @@ test "rubbing out spares today's levers, and tomorrow can be pencilled in the ev
 test "a new reign has nothing pencilled" {
   tab = open_tab("/")
   pencil_too_many_fires(tab)
-  for button in ["Abdicate", "Give them up", "Begin a new reign", "Begin anew"] {
-    tab.click(button)
-  }
-
+  abdicate(tab)
+  begin_anew(tab)
   expect tab.count(css(".pencils button")) == 72 and tab.count(pressed) == 0
 }
 
 test "a save from before there were plans opens as it was left" {
-  tab = open_tab("/")
-  tab.store(:local, "reign", planless_save)
-  tab.reload()
+  tab = open_save(planless_save)
   expect tab.texts(css(".ledger q")) == eventful_words[4..] + eventful_words[..4]
   expect loyalties(tab) == "29 22 38 29 32 34" and tab.texts(css(".coal b")) == ["5 sacks"]
   expect pencilled(tab, "4th of Spring") == ["West vent", "East furnace"]

@@ -1,6 +1,6 @@
 import test_tabs { css, open_tab }
-import ../playing { assemble, play_day, promise, resume }
 import ../testing/mornings { eventful_morning, wedding_morning }
+import ../testing/page_steps { assemble, play_on, promise, resume }
 import ../testing/stewards { govern }
 
 with test_tabs
@@ -41,8 +41,7 @@ test "the wind blows on the night that the almanac gives" {
   expect tab.texts(css(".day-3 .wind")) == ["← west"]
     and tab.texts(css(".day-7 .wind")) == ["east →"]
   tab.click("West vent")
-  play_day(tab)
-  tab.click("Next morning")
+  play_on(tab, 1)
   expect ["west", "middle", "east"].map(bay => tab.count(css(".drawn-{bay} .puff"))) == [5, 4, 0]
 }
 

@@ -1,5 +1,5 @@
 import test_tabs { css, open_tab }
-import ../playing { assemble, loyalties, pencil, play_on, predictions, promise, resume }
+import ../testing/page_steps { assemble, loyalties, pencil, play_on, predictions, promise, resume }
 import ../testing/stewards { govern }
 
 with test_tabs

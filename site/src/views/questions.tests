@@ -1,7 +1,7 @@
 // Where a question opens, in a window that's too short for it.
 import test_tabs { BrowserTab, css, open_tab }
-import ../playing { play_on, promise, resume }
 import ../testing/mornings { wedding_morning }
+import ../testing/page_steps { play_on, promise, resume, save_in }
 
 with test_tabs
 
@@ -52,7 +52,7 @@ test "every question opens at its title, scrolls to its end, and takes Enter as 
   var reign = wedding_morning()
   if opener == "Begin a new reign" { reign.abdicate() }
   tab = resume(reign)
-  saved = tab.stored(:local, "reign")
+  saved = save_in(tab)
 
   // Each question is left scrolled to its end, and has to start over the next time.
   for (width, height) in [(740, 300), (568, 170), (320, 200)] {
@@ -68,6 +68,6 @@ test "every question opens at its title, scrolls to its end, and takes Enter as 
     }
 
     tab.press("enter")
-    expect tab.count(css("dialog")) == 0 and tab.stored(:local, "reign") == saved
+    expect tab.count(css("dialog")) == 0 and save_in(tab) == saved
   }
 }

@@ -1,6 +1,6 @@
 import test_tabs { css }
-import ../playing { play_day, resume }
 import ../testing/mornings { wedding_morning }
+import ../testing/page_steps { abdicate, play_on, resume }
 import ../testing/stewards { govern }
 
 with test_tabs
@@ -22,14 +22,15 @@ test "wherever a graced promise is shown, it has its very words and its new day"
   expect tab.has_text(css("dialog"), "“{words}” {note}")
   tab.click("Stand by it")
 
-  play_day(tab)
-  tab.click("Next morning")
+  play_on(tab, 1)
   tab.click("Play the day")
   expect tab.has_text(css("dialog"), "You’ll break No. 1: “{words}” {note}")
   tab.click("Play it anyway")
   expect tab.texts(css(".report q")) == [words] and tab.texts(css(".report .grace")) == [note]
 
-  for button in ["Next morning", "Abdicate", "Give them up", "Keep a copy"] { tab.click(button) }
+  tab.click("Next morning")
+  abdicate(tab)
+  tab.click("Keep a copy")
   expect tab.texts(css(".entries q"))[0] == words and tab.texts(css(".entries .grace")) == [note]
   expect tab.attribute(css(".strand-1"), "data-tip") == "Broken: “{words}” {note}"
   expect tab.downloads()[0].text().contains("“{words}” {note}\nBroken, 4th of Spring.")

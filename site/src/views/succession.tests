@@ -1,16 +1,11 @@
 // Where the page is scrolled when a new reign begins.
-import test_tabs { BrowserTab, css, open_tab }
-import ../playing { resume }
+import test_tabs { css, open_tab }
+import ../testing/page_steps { begin_anew, resume }
 import ../testing/stewards { govern }
 
 with test_tabs
 
 const openers = [".date", ".scene", ".audience header", ".request"]
-
-fn begin_anew(tab: BrowserTab) {
-  tab.click("Begin a new reign")
-  tab.click("Begin anew")
-}
 
 test "on a phone, a new reign opens with the date, the hall, the petitioner and the request in view" {
   set_time_limit(120s)

@@ -1,5 +1,5 @@
 import test_tabs { css, open_tab }
-import ../playing { play_day, promise }
+import ../testing/page_steps { abdicate, play_on, promise }
 import ../testing/stewards { govern }
 
 test "threads and weather are woven at the days when they happened" with test_tabs {
@@ -8,13 +8,8 @@ test "threads and weather are woven at the days when they happened" with test_ta
   tab.type("Condition", "If I break my word to Hob Saltcellar (No. 1)")
   promise(tab, "Dry weather", "On", "3rd of Spring")
   tab.click("West vent")
-  for _ in 0..3 {
-    play_day(tab)
-    tab.click("Next morning")
-  }
-
-  tab.click("Abdicate")
-  tab.click("Give them up")
+  play_on(tab, 3)
+  abdicate(tab)
 
   // The first three days are at 83, 121 and 159, and the Middle bay's lanes at 100 and 128.
   expect tab.attribute(css(".strand-1.is-broken .taut"), "x1") == "83"
