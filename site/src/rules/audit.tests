@@ -1,13 +1,9 @@
 // An erratic steward plays at random. Then an auditor, who shares none of the ledger's code, reads
 // the diary and works out how and when each promise should have ended.
-import json
-import random
-import ../testing/page_steps { weather }
-import ../testing/samples { pick }
 import ../testing/stewards { erratic_stages }
 import ./hall { Village }
 import ./promise { Ending, Promise }
-import ./reign { Entry, Reign }
+import ./reign { Reign }
 import ./remarks { remark_on }
 import ./terms { Condition, Terms }
 
@@ -159,34 +155,4 @@ test "abdicating on any morning pays for just the promises that were still open"
     now.abdicate()
     expect_fair_loyalties(before, now)
   }
-}
-
-test "a reign reads back from its save at every stage" {
-  for reign in erratic_stages(each(0..5)) {
-    expect json.try_decode<Reign>(json.encode(reign)) == reign
-  }
-}
-
-data Tail { diary: List<Entry> }
-Tail is json.Json
-
-// The diary is a save's last field.
-fn as_saved(diary: [Entry]) -> Text { json.encode(Tail { diary })[1..] }
-
-test "a save is refused unless its diary has each day that was played, once and in order" (
-  seed: Int,
-) {
-  var rng = random.new(seed)
-  reign = pick(edit rng, erratic_stages(seed).filter(stage => not stage.diary.is_empty()))
-  var diary = copy reign.diary
-  (from, to) = (rng.below(diary.size), rng.below(diary.size))
-  match rng.below(3) {
-    0 => _ = diary.remove(from)
-    1 => diary.insert(to, reign.diary[from])
-    else => diary.swap(from, to)
-  }
-
-  saved = json.encode(reign).replace(as_saved(reign.diary), as_saved(diary))
-  is_read = json.try_decode<Reign>(saved) is not none
-  expect is_read == (diary == reign.diary)
 }

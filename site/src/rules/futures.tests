@@ -1,7 +1,6 @@
 // Holds the clerk's cautions to what can really happen. Each test draws a few promises in one bay,
 // and then plays the next four days in every way that there is.
 import random { Rng }
-import ../testing/page_steps { weather }
 import ../testing/samples { pick }
 import ./advice { cautions }
 import ./briefing { clashes_ahead }

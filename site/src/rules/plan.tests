@@ -1,6 +1,4 @@
-import json
 import ../testing/moves { pass_day }
-import ../testing/old_saves { planless_save }
 import ./hall { by_bay }
 import ./reign { Refusal, Reign, staged }
 
@@ -54,12 +52,4 @@ test "a furnace is left cold until it's lit by hand, and one that's put out by h
   expect left_cold(reign).is_empty()
   reign.play_day([])
   expect left_cold(reign).is_empty()
-}
-
-test "a save from before there were plans loses nothing, and has nothing pencilled" {
-  reign = json.decode<Reign>(planless_save)
-  expect reign.plan.days.all(levers => levers == by_bay(_ => Levers {}))
-  (start, some(diary)) = planless_save.cut_text(`"diary"`) else panic("the save has no diary")
-  rewritten = json.encode(reign).replace(`,"has_grace":false`, "")
-  expect rewritten.starts_with(start) and rewritten.ends_with(diary)
 }

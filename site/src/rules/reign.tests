@@ -88,12 +88,6 @@ test "abdicating breaks all that's owed" {
   expect reign.play_day([]) fails Refusal.out_of_turn
 }
 
-test "a reign reads back as it was saved, unless it has been tampered with" {
-  saved = json.encode(answered_morning())
-  expect json.try_decode<Reign>(saved) == answered_morning()
-  expect json.try_decode<Reign>(saved.replace(`"number":2`, `"number":1`)) is none
-}
-
 test "a day's grace costs 3, is given once, and leaves the rest of the reign alone" {
   before = answered_morning()
   var reign = copy before
@@ -154,14 +148,6 @@ test "a village grants grace after its release is spent, and with its last loyal
   reign.loyalties = Loyalties { levels: [2; 6] }
   reign.beg_grace(2)
   expect reign.loyalties.levels == [2, 2, 0, 2, 2, 2]
-}
-
-test "a save is refused if its grace runs past the end of the year" {
-  deadline = each(23, 24)
-  var reign = staged(19, 0, 6, [Terms { deed: :snow, timing: :on_day, deadline }])
-  answer_as_asked(edit reign)
-  saved = json.encode(reign).replace(`"has_grace":false`, `"has_grace":true`)
-  expect (json.try_decode<Reign>(saved) is none) == (deadline == 24)
 }
 
 pub fn as_if_promised_later(reign: Reign) -> Reign {

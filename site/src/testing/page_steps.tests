@@ -96,6 +96,8 @@ pub fn save_in(tab: BrowserTab) -> Text? { tab.stored(:local, "reign") }
 
 pub fn loyalties(tab: BrowserTab) -> Text { tab.texts(css(".loyalty")).join(" ") }
 
+pub const pressed_pencils = css(`.pencils [aria-pressed="true"]`)
+
 // Returns the levers that the almanac has open or lit on this day.
 pub fn pencilled(tab: BrowserTab, day: Str) -> List<Text> {
   ["West", "Middle", "East"]

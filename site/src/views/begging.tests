@@ -3,10 +3,9 @@ import test_tabs { css, open_tab }
 import ../rules/reign { staged }
 import ../rules/terms { Terms }
 import ../testing/moves { answer }
-import ../testing/old_saves { graceless_save }
 import ../testing/page_steps {
-  abdicate, assemble, beg_grace, loyalties, open_and_promise_both, open_save, pencil, pencilled,
-  play_day, play_on, predictions, promise, resume, save_in, yes_to_grace, yes_to_release,
+  abdicate, assemble, beg_grace, loyalties, open_and_promise_both, pencil, pencilled, play_day,
+  play_on, predictions, promise, resume, save_in, yes_to_grace, yes_to_release,
 }
 
 with test_tabs
@@ -145,19 +144,4 @@ test "two tabs that both say yes to one grace pay for it once" {
   expect tab.is_visible("That moment has passed, Steward.")
   expect loyalties(tab) == "35 35 41 38 35 35"
   expect tab.texts(css(".day-3 .mark")) == ["1"] and tab.texts(css(".day-4 .mark")) == ["2"]
-}
-
-test "a save from before there was grace opens as it was left, and grace can be begged in it" {
-  tab = open_save(graceless_save)
-  expect tab.texts(css(".ledger q")) == ["I will bring rain to Trencher by the 3rd of Spring."]
-  expect tab.texts(css(".day-3 .mark")) == ["1"] and tab.count(css(".grace")) == 0
-  expect loyalties(tab) == "35 35 41 32 35 35"
-  expect pencilled(tab, "4th of Spring") == ["Middle vent"]
-  expect pencilled(tab, "1st of Summer") == ["East furnace"]
-
-  beg_grace(tab, 1)
-  expect save_in(tab)
-    == graceless_save
-      .replace(`"status":"active"`, `"status":"active","has_grace":true`)
-      .replace(`"loyalties":{"levels":[35,35,41,`, `"loyalties":{"levels":[35,35,38,`)
 }

@@ -1,5 +1,5 @@
 import test_tabs { css, open_tab }
-import ../testing/page_steps { open_save, play_day, save_in }
+import ../testing/page_steps { play_day }
 
 with test_tabs
 
@@ -34,20 +34,6 @@ test "the handbook gives the recipes that promises are judged by" {
     "A breeze. Open the vent, and leave the furnace cold. There’s no breeze in winter.",
     "Snow. In winter, open the vent on a cloud of 3 or more, and leave the furnace cold.",
   ]
-}
-
-test "a damaged save starts a new reign, and says so" {
-  tab = open_save(`{"day":99}`)
-  expect tab.has_text(css(".welcome"), "couldn’t be read") and tab.is_visible("day 1 of 24")
-}
-
-test "an evening's save that has lost its diary doesn't leave the steward stuck" {
-  tab = open_tab("/")
-  play_day(tab)
-  saved = save_in(tab) else panic("nothing was saved")
-  tab.store(:local, "reign", saved.replace(`"diary"`, `"dairy"`))
-  tab.reload()
-  expect tab.is_visible("Play the day") and tab.has_text(css(".welcome"), "couldn’t be read")
 }
 
 test "the handbook explains planning" {

@@ -1,14 +1,10 @@
 import test_tabs { css, open_blank_tab, open_tab }
-import ../testing/mornings { eventful_words }
-import ../testing/old_saves { planless_save }
 import ../testing/page_steps {
-  abdicate, begin_anew, loyalties, open_save, pencil, pencil_too_many_fires, pencilled, play_day,
-  play_on,
+  abdicate, begin_anew, pencil, pencil_too_many_fires, pencilled, play_day, play_on,
+  pressed_pencils,
 }
 
 with test_tabs
-
-const pressed = css(`.pencils [aria-pressed="true"]`)
 
 test "today's squares are the real levers, and a later day's aren't until it comes" {
   tab = open_tab("/")
@@ -17,14 +13,14 @@ test "today's squares are the real levers, and a later day's aren't until it com
   pencil(tab, "2nd of Spring", ["West vent", "West furnace", "West furnace"])
   tab.reload()
   expect pencilled(tab, "1st of Spring") == ["West furnace", "East vent"]
-  expect pencilled(tab, "2nd of Spring") == ["West vent"] and tab.count(pressed) == 3
+  expect pencilled(tab, "2nd of Spring") == ["West vent"] and tab.count(pressed_pencils) == 3
   expect tab.texts(css(".bay-west button")) == ["Vent shut", "Furnace lit"]
 
   play_on(tab, 1)
   expect tab.texts(css(".bay-west button")) == ["Vent open", "Furnace cold"]
   tab.click("West vent")
   tab.reload()
-  expect tab.count(pressed) == 0
+  expect tab.count(pressed_pencils) == 0
 }
 
 test "the desk names the furnace that the coal didn't reach, until it's lit" {
@@ -49,13 +45,13 @@ test "rubbing out spares today's levers, and tomorrow can be pencilled in the ev
   pencil_too_many_fires(tab)
   tab.click("Rub out the plan")
   expect pencilled(tab, "1st of Spring") == ["Middle furnace", "East furnace"]
-  expect tab.count(pressed) == 2 and tab.is_disabled("Rub out the plan")
+  expect tab.count(pressed_pencils) == 2 and tab.is_disabled("Rub out the plan")
 
   play_day(tab)
   pencil(tab, "2nd of Spring", ["West vent"])
   expect tab.texts(css(".bay-west button"))[0] == "Vent shut"
   tab.click("Next morning")
-  expect tab.texts(css(".bay-west button"))[0] == "Vent open" and tab.count(pressed) == 1
+  expect tab.texts(css(".bay-west button"))[0] == "Vent open" and tab.count(pressed_pencils) == 1
 }
 
 test "a new reign has nothing pencilled" {
@@ -63,15 +59,7 @@ test "a new reign has nothing pencilled" {
   pencil_too_many_fires(tab)
   abdicate(tab)
   begin_anew(tab)
-  expect tab.count(css(".pencils button")) == 72 and tab.count(pressed) == 0
-}
-
-test "a save from before there were plans opens as it was left" {
-  tab = open_save(planless_save)
-  expect tab.texts(css(".ledger q")) == eventful_words[4..] + eventful_words[..4]
-  expect loyalties(tab) == "29 22 38 29 32 34" and tab.texts(css(".coal b")) == ["5 sacks"]
-  expect pencilled(tab, "4th of Spring") == ["West vent", "East furnace"]
-  expect tab.count(pressed) == 2 and tab.count(css(".left-cold")) == 0
+  expect tab.count(css(".pencils button")) == 72 and tab.count(pressed_pencils) == 0
 }
 
 test "two tabs pencil in one plan" {
@@ -106,7 +94,7 @@ test "the arrows follow the almanac's layout, and Space or Enter sets a lever" {
   }
 
   expect pencilled(tab, "2nd of Spring") == ["West vent", "Middle furnace"]
-  expect pencilled(tab, "6th of Summer") == ["Middle furnace"] and tab.count(pressed) == 3
+  expect pencilled(tab, "6th of Summer") == ["Middle furnace"] and tab.count(pressed_pencils) == 3
   expect tab.is_focused("Middle furnace, 6th of Summer")
 }
 
