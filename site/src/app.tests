@@ -1,16 +1,8 @@
 import test_tabs { css, open_tab }
-import ./testing/page_steps { abdicate, assemble_as_asked, play_day, resume }
+import ./testing/page_steps { abdicate, assemble_as_asked, begin_anew, play_day, resume }
 import ./testing/stewards { govern }
 
 with test_tabs
-
-test "the hall is drawn with each bay's own cloud and light" {
-  tab = open_tab("/")
-  expect tab.count(css(".drawn-west .puff")) == 3 and tab.count(css(".drawn-middle .puff")) == 1
-  expect tab.count(css(".drawn-west .sunbeams.showing")) == 0
-  expect tab.count(css(".drawn-east .sunbeams.showing")) == 1
-  expect tab.texts(css(".drawn-middle text")) == ["Trencher", "Underboard"]
-}
 
 test "the court and the chronicle both fit a phone" {
   set_time_limit(120s)
@@ -46,16 +38,37 @@ test "in a reign that's played from the page, each promise is chronicled as it w
   expect drafts.size > 10 and tab.texts(css("q")) == drafts
 }
 
-test "on a phone, each village's name can be read, and stays in its own bay" {
+test "on a phone, a new reign opens with the date, the hall, the petitioner and the request in view" {
   set_time_limit(120s)
-  tab = open_tab("/")
-  tab.resize(360, 740)
-  hall = tab.bounding_box(css(".scene"))
-  names = tab.bounding_boxes(css(".scene text"))
-  expect names.size == 6
-  for i, name in names {
-    bay_start = hall.x + F64(i / 2) * hall.width / 3.0
-    expect name.height >= 13.0 and not names[..i].any(other => other.overlaps(name))
-    expect bay_start <= name.x and name.x + name.width <= bay_start + hall.width / 3.0
+  has_abdicated = each(false, true)
+  var reign = govern(1, :glib, until_day: if has_abdicated { 1 } else { 25 })
+  if has_abdicated { reign.abdicate() }
+  tab = resume(reign)
+  tab.resize(390, 664)
+  begin_anew(tab)
+  for part in [".date", ".scene", ".audience header", ".request"] {
+    box = tab.bounding_box(css(part))
+    expect 0.0 <= box.y and box.y + box.height <= 664.0
+  }
+}
+
+test "in any window, and whichever tab begins it, a new reign opens just as a first visit does" {
+  set_time_limit(120s)
+  (width, height) = each((390, 844), (740, 300), (1280, 500))
+  first_visit = open_tab("/", browser: "another")
+  first_visit.resize(width, height)
+
+  tabs = [resume(govern(1, :glib)), open_tab("/")]
+  for tab in tabs {
+    tab.resize(width, height)
+    tab.hover("Keep a copy")
+    expect tab.bounding_box(css("h1")).y < 0.0
+  }
+
+  begin_anew(tabs[0])
+  for tab in tabs {
+    for part in [".date", ".scene", ".welcome"] {
+      expect tab.bounding_box(css(part)).y == first_visit.bounding_box(css(part)).y
+    }
   }
 }

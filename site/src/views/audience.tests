@@ -1,7 +1,7 @@
 import test_tabs { css, open_tab }
 import ../testing/mornings { wedding_morning }
 import ../testing/moves { answer_as_asked, pass_day }
-import ../testing/page_steps { assemble, beg_release, promise, resume }
+import ../testing/page_steps { assemble, resume }
 
 with test_tabs
 
@@ -27,19 +27,6 @@ test "a returning petitioner quotes the last promise that they were given" {
   tab = resume(reign)
   expect tab.texts(css(".audience q")) == ["I will bring rain to Trencher by the 3rd of Spring."]
   expect tab.count(css(".audience .mood-angry")) == 1
-}
-
-test "a half-made promise can't be sealed once the one that it hangs on is released" {
-  tab = open_tab("/")
-  promise(tab, "Rain", "By", "3rd of Spring")
-  tab.type("Condition", "If I keep my word to Hob Saltcellar (No. 1)")
-  assemble(tab, "Dry weather", "On", "3rd of Spring")
-  beg_release(tab, 1)
-  expect tab.is_visible("That promise has ended. Choose another condition.")
-  expect tab.is_disabled("Seal the promise")
-
-  tab.type("Condition", "Come what may ★")
-  expect tab.texts(css(".draft q")) == ["I will keep Underboard dry on the 3rd of Spring."]
 }
 
 test "a half-made promise isn't carried over when another tab answers its petitioner" {

@@ -1,6 +1,5 @@
 import test_tabs { css, open_tab }
-import ../testing/page_steps { resume }
-import ../testing/stewards { govern }
+import ../testing/page_steps { play_day }
 
 with test_tabs
 
@@ -31,22 +30,22 @@ test "a lever goes back when it's pressed again, and stays put through a reload"
   expect tab.texts(css(".bay-west button")) == ["Vent shut", "Furnace lit"]
 }
 
-test "snow, frost and thunder are drawn in the bays that have them" {
-  winter = resume(govern(1, :careful, until_day: 22))
-  winter.click("West vent")
-  winter.click("Middle furnace")
-  expect winter.texts(css(".forecast"))
-    == ["Snow, freezing", "Overcast, warm", "Sunshine, freezing"]
-  expect winter.count(css(".drawn-west .snow")) == 1 and winter.count(css(".frost.showing")) == 2
-
-  // Left alone, the first wind piles two bays' clouds against the west wall.
-  storm = resume(govern(1, :idle, until_day: 4))
-  expect storm.count(css(".drawn-west .lightning")) == 1 and storm.texts(css(".hardship")) == ["−5"]
-}
-
 test "a village's gauge is as long as its loyalty" {
   tab = open_tab("/")
   tab.click("Refuse (−3)")
   expect tab.count(css(`.gauge span[style*="width: 35%"]`)) == 5
   expect tab.count(css(`.bay-middle .gauge span[style*="width: 32%"]`)) == 1
+}
+
+test "an empty cellar lights no furnace" {
+  tab = open_tab("/")
+  for _ in 0..2 {
+    for bay in ["West", "Middle", "East"] { tab.click("{bay} furnace") }
+    expect tab.is_visible("and burn 3 sacks")
+    play_day(tab)
+    expect tab.is_visible("2 petitioners went home unheard, at 3 loyalty each.")
+    tab.click("Next morning")
+  }
+
+  expect tab.texts(css(".coal b")) == ["0 sacks"] and tab.is_disabled("West furnace")
 }

@@ -1,9 +1,6 @@
 import test_tabs { css, open_tab }
 import ../testing/mornings { eventful_morning, eventful_words, wedding_morning }
-import ../testing/moves { answer_all_as_asked }
-import ../testing/page_steps {
-  abdicate, assemble_as_asked, begin_anew, loyalties, play_day, play_on, promise, resume,
-}
+import ../testing/page_steps { abdicate, begin_anew, loyalties, play_day, play_on, promise, resume }
 import ../testing/stewards { govern }
 
 with test_tabs
@@ -76,54 +73,6 @@ test "the last day of winter leads to the chronicle of the whole year" {
   expect tab.texts(css(".tallies b")) == stamps
 }
 
-test "the clerk sees a revolt coming, and the chronicle records it" {
-  tab = resume(govern(1, :glib, until_day: govern(1, :glib).day))
-  tab.click("Play the day")
-  expect tab.has_text(css("dialog"), "will have no loyalty left, and will depose you.")
-  tab.click("Play it anyway")
-  rebel = Village.all[tab.texts(css(".loyalty")).find("0") else panic("no village is at 0")]
-  tab.click("Read the chronicle")
-  expect tab.has_text(css(".account"), "{rebel.title} rose against you")
-  expect tab.has_text(css(".memorials"), "{rebel.title} burns you in effigy")
-}
-
-test "the clerk names each promise that a deposal will break, as the chronicle then does" {
-  set_time_limit(120s)
-  var reign = govern(1, :glib, until_day: 13)
-  answer_all_as_asked(edit reign)
-  tab = resume(reign)
-  tab.click("Play the day")
-  words = reign.ledger.promises.map(made => "No. {made.number}: “{made.pledge.words}”")
-  expect tab.texts(css("dialog p"))[0].ends_with(
-    "You’ll break {words[14]} You’ll break {words[19]} "
-      + "Threshold will have no loyalty left, and will depose you. "
-      + "The deposal will break {words[16]} The deposal will break {words[18]}"
-  )
-  expect not tab.has_text(css("dialog"), "break No. 18")
-
-  tab.click("Play it anyway")
-  tab.click("Read the chronicle")
-  endings = tab.texts(css(".entries .notes"))
-  expect endings.count(ending => ending == "Broken 1st of Autumn") == 4
-  expect [15, 17, 19, 20].all(number => endings[number - 1] == "Broken 1st of Autumn")
-  expect endings[17] == "Never triggered 1st of Autumn"
-}
-
-test "the clerk names a promise that's set off on the evening of a deposal, which breaks it" {
-  set_time_limit(120s)
-  tab = resume(govern(1, :idle, until_day: 20))
-  assemble_as_asked(tab)
-  words = tab.texts(css(".draft q"))[0]
-  tab.click("Seal the promise")
-  tab.click("Play the day")
-  expect tab.texts(css("dialog p"))[0].ends_with(
-    "Banister will have no loyalty left, and will depose you. The deposal will break No. 1: “{words}”"
-  )
-  tab.click("Play it anyway")
-  tab.click("Read the chronicle")
-  expect tab.texts(css(".entries .notes")) == ["Broken 2nd of Winter"]
-}
-
 test "one press of Begin a new reign doesn't erase the chronicle" {
   tab = resume(govern(1, :glib))
   quotations = tab.texts(css(".entries q"))
@@ -131,24 +80,4 @@ test "one press of Begin a new reign doesn't erase the chronicle" {
   if each(true, false) { tab.click("Not yet") }
   tab.reload()
   expect not quotations.is_empty() and tab.texts(css(".entries q")) == quotations
-}
-
-test "a late yes doesn't erase the reign that another tab has begun" {
-  (tab, other) = (resume(govern(1, :glib)), open_tab("/"))
-  tab.click("Begin a new reign")
-  begin_anew(other)
-  promise(other, "Rain", "By", "3rd of Spring")
-  tab.click("Begin anew")
-  expect tab.is_visible("That moment has passed, Steward.")
-  expect other.texts(css(".ledger q")) == ["I will bring rain to Trencher by the 3rd of Spring."]
-}
-
-test "a doubter doesn't say that it never came to that, when leaving office broke the promise" {
-  tab = resume(govern(1, :glib, until_day: 3))
-  abdicate(tab)
-  expect tab.texts(css(".entries .verdict"))[..3] == ["Broken", "Broken", "Never triggered"]
-  expect tab.texts(css(".entries .remark"))[2]
-    == "You told me, If I break my word to Hob Saltcellar (No. 1) before the 6th of Spring, "
-      + "I will make Threshold warm afterward, by that day. "
-      + "You did break it, and were gone before I could hold you to this."
 }

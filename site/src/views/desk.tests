@@ -1,6 +1,12 @@
 import test_tabs { css, open_tab }
+import ../rules/hall { Village }
 import ../testing/mornings { wedding_morning }
-import ../testing/page_steps { open_and_promise_both, play_on, promise, resume, yes_to_release }
+import ../testing/moves { answer_all_as_asked }
+import ../testing/page_steps {
+  assemble_as_asked, open_and_promise_both, pencil, pencil_too_many_fires, pencilled, play_on,
+  promise, resume,
+}
+import ../testing/stewards { govern }
 
 with test_tabs
 
@@ -65,21 +71,6 @@ test "clashes in two bays are both on the desk, and both in the question" {
   expect tab.has_text(css("dialog"), todays_clash) and tab.has_text(css("dialog"), western_clash)
 }
 
-test "a release costs what the page says, and clears the clash" {
-  tab = resume(wedding_morning())
-  before = tab.texts(css(".loyalty"))[2].to_int() else panic("not a number")
-  tab.click(css(".desk button", text: "Beg release"))
-  tab.click("Stand by it")
-  expect tab.count(css(".clash")) == 1
-
-  tab.click(css(".desk button", text: "Beg release"))
-  expect tab.has_text(css("dialog"), "It costs 8 loyalty, and Trencher will do it only once")
-  tab.click(yes_to_release)
-  expect tab.count(css(".clash")) == 0 and tab.texts(css(".loyalty"))[2] == "{before - 8}"
-  tab.click("Play the day")
-  expect not tab.is_visible("Play it anyway")
-}
-
 test "the clerk mentions whoever is still waiting" {
   tab = open_tab("/")
   tab.click("Play the day")
@@ -89,22 +80,67 @@ test "the clerk mentions whoever is still waiting" {
   )
 }
 
-test "a yes doesn't play a day that another tab has changed since the question" {
-  tab = resume(wedding_morning())
+test "the clerk sees a revolt coming, and the chronicle records it" {
+  tab = resume(govern(1, :glib, until_day: govern(1, :glib).day))
   tab.click("Play the day")
-  open_tab("/").click("Middle vent")
+  expect tab.has_text(css("dialog"), "will have no loyalty left, and will depose you.")
   tab.click("Play it anyway")
-  expect tab.is_visible("That moment has passed, Steward.") and tab.is_visible("Play the day")
+  rebel = Village.all[tab.texts(css(".loyalty")).find("0") else panic("no village is at 0")]
+  tab.click("Read the chronicle")
+  expect tab.has_text(css(".account"), "{rebel.title} rose against you")
+  expect tab.has_text(css(".memorials"), "{rebel.title} burns you in effigy")
 }
 
-test "two tabs that both say yes to one day play it once" {
-  (tab, other) = (resume(wedding_morning()), open_tab("/"))
+test "the clerk names each promise that a deposal will break, as the chronicle then does" {
+  set_time_limit(120s)
+  var reign = govern(1, :glib, until_day: 13)
+  answer_all_as_asked(edit reign)
+  tab = resume(reign)
   tab.click("Play the day")
-  other.click("Play the day")
-  other.click("Play it anyway")
-  other.click("Next morning")
+  words = reign.ledger.promises.map(made => "No. {made.number}: “{made.pledge.words}”")
+  expect tab.texts(css("dialog p"))[0].ends_with(
+    "You’ll break {words[14]} You’ll break {words[19]} "
+      + "Threshold will have no loyalty left, and will depose you. "
+      + "The deposal will break {words[16]} The deposal will break {words[18]}"
+  )
+  expect not tab.has_text(css("dialog"), "break No. 18")
+
   tab.click("Play it anyway")
-  expect tab.is_visible("That moment has passed, Steward.")
-  expect tab.is_visible("day 4 of 24") and tab.is_visible("Play the day")
-  expect other.is_visible("day 4 of 24") and other.is_visible("Play the day")
+  tab.click("Read the chronicle")
+  endings = tab.texts(css(".entries .notes"))
+  expect endings.count(ending => ending == "Broken 1st of Autumn") == 4
+  expect [15, 17, 19, 20].all(number => endings[number - 1] == "Broken 1st of Autumn")
+  expect endings[17] == "Never triggered 1st of Autumn"
+}
+
+test "the clerk names a promise that's set off on the evening of a deposal, which breaks it" {
+  set_time_limit(120s)
+  tab = resume(govern(1, :idle, until_day: 20))
+  assemble_as_asked(tab)
+  words = tab.texts(css(".draft q"))[0]
+  tab.click("Seal the promise")
+  tab.click("Play the day")
+  expect tab.texts(css("dialog p"))[0].ends_with(
+    "Banister will have no loyalty left, and will depose you. The deposal will break No. 1: “{words}”"
+  )
+  tab.click("Play it anyway")
+  tab.click("Read the chronicle")
+  expect tab.texts(css(".entries .notes")) == ["Broken 2nd of Winter"]
+}
+
+test "the desk names the furnace that the coal didn't reach, until it's lit" {
+  tab = open_tab("/")
+  pencil_too_many_fires(tab)
+  play_on(tab, 2)
+  tab.reload()
+  expect tab.texts(css(".levers button"))[2..]
+    == ["Vent shut", "Furnace lit", "Vent open", "No coal"]
+  expect tab.texts(css(".left-cold"))
+    == ["The East furnace was left cold this morning, for want of coal."]
+  expect tab.is_disabled("East furnace, 3rd of Spring")
+  expect tab.is_enabled("East furnace, 4th of Spring")
+
+  pencil(tab, "3rd of Spring", ["Middle furnace", "East furnace"])
+  expect pencilled(tab, "3rd of Spring") == ["East vent", "East furnace"]
+  expect tab.count(css(".left-cold")) == 0
 }

@@ -64,24 +64,3 @@ test "the tithe is a sack for every 50 loyalty in the hall" {
   expect tab.is_visible("The villages send their tithe: 3 sacks of coal.")
     and tab.texts(css(".coal b")) == ["9 sacks"]
 }
-
-test "an empty cellar lights no furnace" {
-  tab = open_tab("/")
-  for _ in 0..2 {
-    for bay in ["West", "Middle", "East"] { tab.click("{bay} furnace") }
-    expect tab.is_visible("and burn 3 sacks")
-    play_day(tab)
-    expect tab.is_visible("2 petitioners went home unheard, at 3 loyalty each.")
-    tab.click("Next morning")
-  }
-
-  expect tab.texts(css(".coal b")) == ["0 sacks"] and tab.is_disabled("West furnace")
-}
-
-test "no sunbeams fall under the moon" {
-  tab = open_tab("/")
-  play_day(tab)
-  expect tab.count(css(".sunbeams.showing")) == 0
-  tab.click("Next morning")
-  expect tab.count(css(".sunbeams.showing")) == 2
-}

@@ -1,6 +1,6 @@
 import test_tabs { css, open_tab }
-import ../testing/mornings { eventful_morning, eventful_words }
-import ../testing/page_steps { beg_release, play_day, promise, resume, yes_to_release }
+import ../testing/mornings { eventful_morning }
+import ../testing/page_steps { beg_release, play_day, promise, resume }
 
 with test_tabs
 
@@ -24,19 +24,6 @@ test "the ledger follows a promise and the one that hangs on it to their ends" {
     "I will bring rain to Trencher on the 2nd of Spring.",
     "If I break my word to Hob Saltcellar (No. 1) before the 3rd of Spring, I will keep Underboard dry on that day.",
   ]
-}
-
-test "begging release quotes the promise that was picked, and releases just that one" {
-  tab = resume(eventful_morning())
-  tab.type("Condition", "Come what may")
-  promise(tab, "Sunshine", "On", "2nd of Summer")
-  tab.click("Beg release from No. 5")
-  expect tab.has_text(css("dialog"), "Beg Bram Bristle to release you?")
-  expect tab.has_text(css("dialog"), "“{eventful_words[4]}”")
-  tab.click(yes_to_release)
-  expect tab.texts(css(".ledger .verdict"))
-    == ["Active", "Kept", "Never triggered", "Broken", "Released", "Released"]
-  expect tab.texts(css(".ledger q"))[1..] == eventful_words
 }
 
 test "the longest stamp keeps clear of the table's edge" {

@@ -23,23 +23,6 @@ test "today's squares are the real levers, and a later day's aren't until it com
   expect tab.count(pressed_pencils) == 0
 }
 
-test "the desk names the furnace that the coal didn't reach, until it's lit" {
-  tab = open_tab("/")
-  pencil_too_many_fires(tab)
-  play_on(tab, 2)
-  tab.reload()
-  expect tab.texts(css(".levers button"))[2..]
-    == ["Vent shut", "Furnace lit", "Vent open", "No coal"]
-  expect tab.texts(css(".left-cold"))
-    == ["The East furnace was left cold this morning, for want of coal."]
-  expect tab.is_disabled("East furnace, 3rd of Spring")
-  expect tab.is_enabled("East furnace, 4th of Spring")
-
-  pencil(tab, "3rd of Spring", ["Middle furnace", "East furnace"])
-  expect pencilled(tab, "3rd of Spring") == ["East vent", "East furnace"]
-  expect tab.count(css(".left-cold")) == 0
-}
-
 test "rubbing out spares today's levers, and tomorrow can be pencilled in the evening" {
   tab = open_tab("/")
   pencil_too_many_fires(tab)

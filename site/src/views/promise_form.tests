@@ -1,5 +1,7 @@
 import test_tabs { css, open_tab }
-import ../testing/page_steps { assemble, loyalties, pencil, play_on, predictions, promise, resume }
+import ../testing/page_steps {
+  assemble, beg_release, loyalties, pencil, play_on, predictions, promise, resume,
+}
 import ../testing/stewards { govern }
 
 with test_tabs
@@ -34,6 +36,19 @@ test "the form says why an offer won't do" {
   tab.type("Condition", "If rain falls on Banister")
   expect tab.is_visible("That condition can’t come true in time. Choose a later deadline.")
   expect tab.is_disabled("Seal the promise")
+}
+
+test "a half-made promise can't be sealed once the one that it hangs on is released" {
+  tab = open_tab("/")
+  promise(tab, "Rain", "By", "3rd of Spring")
+  tab.type("Condition", "If I keep my word to Hob Saltcellar (No. 1)")
+  assemble(tab, "Dry weather", "On", "3rd of Spring")
+  beg_release(tab, 1)
+  expect tab.is_visible("That promise has ended. Choose another condition.")
+  expect tab.is_disabled("Seal the promise")
+
+  tab.type("Condition", "Come what may ★")
+  expect tab.texts(css(".draft q")) == ["I will keep Underboard dry on the 3rd of Spring."]
 }
 
 test "the clerk points out trouble before a promise is sealed" {

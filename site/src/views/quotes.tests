@@ -43,3 +43,13 @@ test "a petitioner who comes back has the new day under the old words" {
   expect tab.has_text(css(".memory q"), "before the 3rd of Autumn")
   expect tab.texts(css(".memory .grace")) == ["With a day’s grace, due by the 4th of Autumn."]
 }
+
+test "a doubter doesn't say that it never came to that, when leaving office broke the promise" {
+  tab = resume(govern(1, :glib, until_day: 3))
+  abdicate(tab)
+  expect tab.texts(css(".entries .verdict"))[..3] == ["Broken", "Broken", "Never triggered"]
+  expect tab.texts(css(".entries .remark"))[2]
+    == "You told me, If I break my word to Hob Saltcellar (No. 1) before the 6th of Spring, "
+      + "I will make Threshold warm afterward, by that day. "
+      + "You did break it, and were gone before I could hold you to this."
+}

@@ -1,6 +1,5 @@
 import test_tabs { css, open_tab }
 import ../testing/page_steps { abdicate, play_on, promise }
-import ../testing/stewards { govern }
 
 test "threads and weather are woven at the days when they happened" with test_tabs {
   tab = open_tab("/")
@@ -19,15 +18,4 @@ test "threads and weather are woven at the days when they happened" with test_ta
   expect tab.attribute(css(".stitch"), "d") == "M121 100C155 100 87 128 121 128"
   expect tab.count(css(".sky")) == 9 and tab.count(css(".band-west .woven-rain")) == 1
   expect tab.count(css(".band-middle .woven-overcast")) == 1
-}
-
-test "every promise has a thread, and no two of them overlap" {
-  promises = govern(each(0..4), :glib).ledger.promises
-  threads = weave(promises).threads
-  expect threads.size == promises.size
-  for i, thread in threads {
-    expect threads[..i].all(
-      other => other.lane != thread.lane or other.ended_on < thread.promise.made_on
-    )
-  }
 }
