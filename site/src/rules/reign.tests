@@ -1,9 +1,12 @@
 import ../testing/mornings { answered_morning }
-import ../testing/moves { answer_all_as_asked, answer_as_asked, pass_day }
-import ../testing/stewards { govern }
+import ../testing/moves { answer, answer_all_as_asked, answer_as_asked, pass_day }
+import ../testing/stewards { erratic_stages, govern }
+import ./advice { cautions, objection }
+import ./briefing { agenda, clashes_ahead }
+import ./forecast { Forecast }
 import ./ledger { without_grace }
 import ./promise { Status }
-import ./terms { Timing }
+import ./terms { Condition, Deed, Timing }
 
 // Returns a morning on which Hob asks for each of these in turn. No wind blows for three nights,
 // and the villages are too loyal to rebel, or to stint on the tithe.
@@ -150,10 +153,62 @@ test "a village grants grace after its release is spent, and with its last loyal
   expect reign.loyalties.levels == [2, 2, 0, 2, 2, 2]
 }
 
-pub fn as_if_promised_later(reign: Reign) -> Reign {
+test "a promise that hangs on a graced one keeps its own day, and may lapse first" {
+  var reign = Reign(1)
+  answer(edit reign, Terms { deed: :rain, timing: :on_day, deadline: 2 })
+  answer(edit reign, Terms { deed: :dry, timing: :on_day, deadline: 3, condition: :broken(1) })
+
+  expect Forecast(reign).outcomes.map(outcome => outcome.status)
+    == [:ended(:broken, 2), :ended(:kept, 3)]
+  reign.beg_grace(1)
+  expect Forecast(reign).outcomes.map(outcome => outcome.status)
+    == [:ended(:broken, 3), :ended(:never_triggered, 2)]
+}
+
+// Once a promise has had grace, everything goes on just as if it had named the new day at first.
+fn as_if_promised_later(reign: Reign) -> Reign {
   Reign { ..reign, ledger: without_grace(reign.ledger) }
 }
 
+test "the desk, the forecast and the petitioners go by the new day" (seed: Int) {
+  for reign in erratic_stages(seed) {
+    if reign.phase != :morning { continue }
+    if not reign.ledger.promises.any(promise => promise.has_grace and promise.is_open()) {
+      continue
+    }
+
+    twin = as_if_promised_later(reign)
+    expect agenda(reign).map(item => item.prospect) == agenda(twin).map(item => item.prospect)
+    expect clashes_ahead(reign) == clashes_ahead(twin) and Forecast(reign) == Forecast(twin)
+    expect petitions_on(seed, reign.day, reign.ledger) == petitions_on(seed, reign.day, twin.ledger)
+  }
+}
+
+test "the clerk's advice on a draft goes by the new day" {
+  first = Terms {
+    deed: each(Deed.rain, :cold_furnace),
+    timing: each(Timing.on_day, :by_day),
+    deadline: 3,
+  }
+
+  conditions: List<Condition?> = [none, :kept(1), :broken(1)]
+  second = Terms {
+    deed: :warmth,
+    timing: :on_day,
+    deadline: each(3, 4, 5),
+    condition: conditions[each(0..3)],
+  }
+
+  var reign = staged(2, 0, each(0, 2), [first, second])
+  answer(edit reign, first)
+  reign.beg_grace(1)
+
+  (twin, petition) = (as_if_promised_later(reign), reign.audience[0])
+  expect objection(reign, petition, second) == objection(twin, petition, second)
+  expect cautions(reign, petition, second) == cautions(twin, petition, second)
+}
+
+// These two show that care is rewarded.
 test "a steward who never touches a lever is deposed, and sooner for making promises" {
   seed = each(0..8)
   (idle, glib) = (govern(seed, :idle), govern(seed, :glib))
