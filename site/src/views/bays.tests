@@ -1,5 +1,6 @@
 import test_tabs { css, open_tab }
-import ../testing/page_steps { play_day }
+import ../testing/page_steps { play_day, resume }
+import ../testing/stewards { govern }
 
 with test_tabs
 
@@ -19,6 +20,16 @@ test "the forecast and the drawing follow the levers" {
   expect tab.count(css(".rain")) == 1 and tab.count(css(".drawn-west .rain")) == 1
   expect tab.count(css(".furnace.lit")) == 1 and tab.count(css(".drawn-middle .glow.showing")) == 1
   expect tab.count(css(".vent.open")) == 2 and tab.count(css(".drawn-east .mist")) == 1
+}
+
+test "each bay gives today's cloud and tomorrow's, and is alarmed only at a full one" {
+  tab = resume(govern(1, :idle, until_day: 3))
+  expect tab.texts(css(".cloud")) == [
+    "Cloud 5 (heavy), tomorrow 6 (full)",
+    "Cloud 3 (heavy), tomorrow 4 (heavy)",
+    "Cloud 3 (heavy), tomorrow 0 (clear)",
+  ]
+  expect tab.texts(css(".alarming")) == ["tomorrow 6 (full)"]
 }
 
 test "a lever goes back when it's pressed again, and stays put through a reload" {

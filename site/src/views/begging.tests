@@ -6,8 +6,8 @@ import ../rules/terms { Terms }
 import ../testing/mornings { eventful_morning, eventful_words, wedding_morning }
 import ../testing/moves { answer }
 import ../testing/page_steps {
-  abdicate, assemble, beg_grace, loyalties, pencil, pencilled, play_day, play_on, predictions,
-  promise, promise_as_asked, resume, save_in, yes_to_grace, yes_to_release,
+  abdicate, assemble, beg_grace, beg_release, loyalties, pencil, pencilled, play_day, play_on,
+  predictions, promise, promise_as_asked, resume, save_in, yes_to_grace, yes_to_release,
 }
 import ../testing/stewards { govern }
 
@@ -137,6 +137,41 @@ test "a draft that hangs on a promise has to allow for its grace" {
   expect tab.is_visible("That condition can’t come true in time. Choose a later deadline.")
   tab.click("4th of Spring")
   expect tab.has_text(css(".under-plan"), "would be set off on the 3rd of Spring")
+}
+
+// Returns the numbers of the promises for which the ledger has this button.
+fn offered(tab: BrowserTab, button: Str) -> List<Int> {
+  [1, 2, 3, 4, 5].filter(
+    number => tab.is_visible(css(".ledger [aria-label='{button} No. {number}']"))
+  )
+}
+
+test "a promise that has just been set off is offered neither grace nor a release until morning" {
+  tab = open_tab("/")
+  promise(tab, "Vent open", "By", "3rd of Spring")
+  tab.type("Condition", "If I keep my word to Hob Saltcellar (No. 1)")
+  promise(tab, "Dry weather", "On", "3rd of Spring")
+  tab.click("Middle vent")
+  play_day(tab)
+  expect tab.texts(css(".report .remark"))[1]
+    .ends_with("Well, it has happened, and now I hold you to it.")
+  expect tab.texts(css(".ledger .verdict")) == ["Active", "Kept"]
+  expect tab.count(css(".ledger .outcome button")) == 0
+
+  tab.click("Next morning")
+  expect offered(tab, "Beg a day’s grace for") == [2] and offered(tab, "Beg release from") == [2]
+}
+
+test "a village that has granted a release offers no other, and the other villages still do" {
+  tab = resume(govern(1, :glib, until_day: 3))
+  promise_as_asked(tab)
+  expect tab.texts(css(".ledger td small"))
+    == ["Trencher", "Underboard", "Threshold", "Footstool", "Threshold"]
+  expect offered(tab, "Beg release from") == [1, 2, 3, 4, 5]
+
+  beg_release(tab, 3)
+  expect offered(tab, "Beg release from") == [1, 2, 4]
+  expect offered(tab, "Beg a day’s grace for") == [1, 2, 4, 5]
 }
 
 test "a release costs what the page says, and clears the clash" {

@@ -1,6 +1,9 @@
 import test_tabs { css, open_tab }
 import ../testing/mornings { eventful_morning, eventful_words, wedding_morning }
-import ../testing/page_steps { abdicate, begin_anew, loyalties, play_day, play_on, promise, resume }
+import ../testing/page_steps {
+  abdicate, beg_release, begin_anew, loyalties, play_day, play_on, promise, promise_as_asked,
+  resume,
+}
 import ../testing/stewards { govern }
 
 with test_tabs
@@ -61,6 +64,44 @@ test "abdicating breaks what's owed, and a new reign starts clean" {
 
   begin_anew(tab)
   expect tab.is_visible("You’ve promised nothing.") and loyalties(tab) == "35 35 35 35 35 35"
+}
+
+test "a steward who is released from their one promise, and then abdicates, is the Slippery" {
+  tab = open_tab("/")
+  promise_as_asked(tab)
+  beg_release(tab, 1)
+  tab.click("Abdicate")
+  expect tab.texts(css("dialog h2")) == ["Give up the keys?"]
+  expect tab.texts(css("dialog p"))
+    == ["Your reign ends today, and every active promise is broken."]
+
+  tab.click("Give them up")
+  expect tab.is_visible("Steward the Slippery")
+  expect tab.has_text(css(".account"), "You made 1 promise, and turned away no petitioners.")
+  expect tab.texts(css(".remark"))[0].ends_with("I let you off, but don’t ask Trencher again.")
+  expect tab.texts(css(".memorials li")) == [
+    "Banister thinks it remembers you loyalty 35",
+    "Threshold thinks it remembers you loyalty 35",
+    "Trencher has named a damp patch for you loyalty 33",
+    "Underboard thinks it remembers you loyalty 35",
+    "Footstool thinks it remembers you loyalty 35",
+    "Cushion thinks it remembers you loyalty 35",
+  ]
+}
+
+test "an idle steward is deposed in winter, and the copy of the chronicle calls them the Silent" {
+  tab = resume(govern(1, :idle, until_day: 20))
+  play_day(tab)
+  expect tab.texts(css(".news")).last()
+    == "There are torches on the road from Banister. They’ve come for your keys."
+
+  tab.click("Read the chronicle")
+  tab.click("Keep a copy")
+  file = tab.downloads()[0]
+  lines = file.text().lines().map(line => Text(line))
+  expect file.name == "chronicle.txt" and lines[0] == "The Chronicle of Steward the Silent"
+  expect lines[2].contains("You made no promises, and turned away 31 petitioners.")
+  expect lines[4..] == Village.all.map(village => "{village.title} burns you in effigy.")
 }
 
 test "the last day of winter leads to the chronicle of the whole year" {

@@ -3,14 +3,31 @@ import ../rules/hall { Village }
 import ../testing/mornings { wedding_morning }
 import ../testing/moves { answer_all_as_asked }
 import ../testing/page_steps {
-  assemble_as_asked, open_and_promise_both, pencil, pencil_too_many_fires, pencilled, play_on,
-  promise, resume,
+  assemble_as_asked, open_and_promise_both, pencil, pencil_too_many_fires, pencilled, play_day,
+  play_on, promise, resume,
 }
 import ../testing/stewards { govern }
 
 with test_tabs
 
 const todays_clash = "Today, No. 1 (Hob Saltcellar) needs the Middle vent open, and No. 2 (Wren Trestle) needs it shut."
+
+test "the desk owes nothing on a quiet day, and then foresees a breach and the lapse that it brings" {
+  tab = open_tab("/")
+  expect tab.has_text(css(".desk"), "Nothing is owed today.")
+  promise(tab, "Rain", "On", "2nd of Spring")
+  tab.type("Condition", "If I keep my word to Hob Saltcellar (No. 1)")
+  promise(tab, "Dry weather", "On", "3rd of Spring")
+  play_day(tab)
+  expect tab.texts(css(".news")) == ["A quiet day. The lamps are lit from the Stair to the Throne."]
+
+  tab.click("Next morning")
+  expect not tab.has_text(css(".desk"), "Nothing is owed today.")
+  expect tab.texts(css(".desk h3"))
+    == ["Hob Saltcellar No. 1 · Trencher, Middle", "Wren Trestle No. 2 · Underboard, Middle"]
+  expect tab.texts(css(".desk .verdict")) == ["Will be broken", "Will never be triggered"]
+  expect tab.texts(css(".desk .remark"))[1].ends_with("I’m still watching for it.")
+}
 
 test "the clerk posts a clash as soon as it's in the ledger" {
   tab = open_tab("/")

@@ -64,3 +64,17 @@ test "the tithe is a sack for every 50 loyalty in the hall" {
   expect tab.is_visible("The villages send their tithe: 3 sacks of coal.")
     and tab.texts(css(".coal b")) == ["9 sacks"]
 }
+
+test "an idle autumn ends with one sack, and winter's first day leaves every village restless" {
+  tab = resume(govern(1, :idle, until_day: 18))
+  play_day(tab)
+  expect tab.is_visible("The villages send their tithe: 1 sack of coal.")
+  expect tab.is_visible("Winter is coming, when any bay with a cold furnace freezes.")
+
+  tab.click("Next morning")
+  play_day(tab)
+  expect tab.is_visible("Trencher and Underboard suffered thunder and frost, at 7 loyalty each.")
+  expect loyalties(tab) == "3 6 3 3 8 8"
+  tab.click("Next morning")
+  expect tab.count(css(".standing.alarming")) == 6
+}
