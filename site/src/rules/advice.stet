@@ -2,18 +2,19 @@
 import ./bargain { deed_worth }
 import ./calendar { Day, date, end_of_season, season_of }
 import ./clerk { Clash, clashes_with }
-import ./foresight { Foresight }
+import ./foresight { Foresight, Starts }
 import ./hall { Bay, opposite }
 import ./petitions { Petition }
 import ./promise { Promise }
 import ./reign { Reign }
+import ./starts { earliest_deadline }
 import ./terms { Terms, is_in_season }
 import ./weather { wind_on }
 import ./wording { cited }
 
 // Returns why these terms can't be sealed, if they can't.
 pub fn objection(reign: Reign, petition: Petition, terms: Terms) -> Text? {
-  earliest = reign.ledger.earliest_deadline(terms)
+  earliest = earliest_deadline(terms, reign.ledger)
     else return "That promise has ended. Choose another condition."
   if terms.deadline < earliest {
     return "That condition can’t come true in time. Choose a later deadline."
@@ -32,12 +33,12 @@ pub fn cautions(reign: Reign, petition: Petition, terms: Terms) -> List<Text> {
   trial.seal(petition, terms) catch _ { return [] }
   promise = trial.ledger.promises[reign.ledger.promises.size]
   foresight = Foresight(reign, promise)
-  binds_on = foresight.first_binding_day(promise)
+  starts = foresight.starts(promise)
     else return ["That condition can’t come true in time, so this would never be triggered."]
 
   var notes =
     first_clashes(reign, promise, foresight).map(clash => clash_caution(clash, trial, foresight))
-  if obstacle(trial, promise, binds_on, foresight) is some(note) { notes.push(note) }
+  if obstacle(trial, promise, starts, foresight) is some(note) { notes.push(note) }
   notes
 }
 
@@ -74,14 +75,12 @@ fn clash_caution(clash: Clash, trial: Reign, foresight: Foresight) -> Text {
     + "and this needs it {opposite(clash.setting).name}.{way_out(clash, trial, foresight)}"
 }
 
-fn obstacle(trial: Reign, promise: Promise, binds_on: Day, foresight: Foresight) -> Text? {
+fn obstacle(trial: Reign, promise: Promise, starts: Starts, foresight: Foresight) -> Text? {
   terms = promise.pledge.terms
-  if is_out_of_season(terms, binds_on, foresight.last_starting_day(promise)) {
-    return "{terms.deed.title} is out of season then."
-  }
+  if is_out_of_season(terms, starts) { return "{terms.deed.title} is out of season then." }
 
   if coal_shortage(trial, promise) is some(note) { return note }
-  if sweeping_wind(trial, promise, binds_on) is some(note) { return note }
+  if sweeping_wind(trial, promise, starts.earliest) is some(note) { return note }
   if foresight.first_day_kept(promise) is not none { return none }
   if terms.deadline == trial.day { return "That can’t be done today, with the cloud as it is." }
 
@@ -112,10 +111,10 @@ fn sacks_needed(promises: [Promise], bay: Bay, today: Day) -> Int {
   sacks
 }
 
-fn sweeping_wind(reign: Reign, promise: Promise, binds_on: Day) -> Text? {
+fn sweeping_wind(reign: Reign, promise: Promise, start: Day) -> Text? {
   terms = promise.pledge.terms
   if terms.deed is not :rain | :snow { return none }
-  for night in max(reign.day, binds_on - 1)..terms.deadline {
+  for night in max(reign.day, start - 1)..terms.deadline {
     is_swept =
       (wind_on(reign.seed, night), promise.bay()) is (:eastward, :west) | (:westward, :east)
     if is_swept and promise.is_due_on(night + 1) {
@@ -126,14 +125,13 @@ fn sweeping_wind(reign: Reign, promise: Promise, binds_on: Day) -> Text? {
   none
 }
 
-// The promise could begin to bind as early as `first_start`, or as late as `last_start`. One that's
-// due by a day has the most chances if it starts early, and a daily one owes least if it starts
-// late.
-fn is_out_of_season(terms: Terms, first_start: Day, last_start: Day) -> Bool {
+// A promise that's due by a day has the most chances if it starts early, and a daily one owes least
+// if it starts late.
+fn is_out_of_season(terms: Terms, starts: Starts) -> Bool {
   suits_deadline = is_in_season(terms.deed, season_of(terms.deadline))
   match terms.timing {
     :on_day => not suits_deadline
-    :by_day => not (is_in_season(terms.deed, season_of(first_start)) or suits_deadline)
-    :daily => not (is_in_season(terms.deed, season_of(last_start)) and suits_deadline)
+    :by_day => not (is_in_season(terms.deed, season_of(starts.earliest)) or suits_deadline)
+    :daily => not (is_in_season(terms.deed, season_of(starts.latest)) and suits_deadline)
   }
 }

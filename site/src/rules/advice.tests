@@ -164,6 +164,6 @@ test "the clerk doesn't mind a wind that blows before a promise could bind" {
   rain = Terms { deed: :rain, timing: :daily, deadline: 6, condition: :kept(3) }
   pledge = reign.draft(Petition { ..tansy, ask: rain }, rain) else panic("it's just what she asked")
   promise = Promise { number: 4, made_on: 2, pledge, status: :waiting }
-  expect Foresight(reign, promise).first_binding_day(promise) == 5
+  expect Foresight(reign, promise).earliest_start(promise) == 5
   expect sweeping_wind(reign, promise, 4) is not none and sweeping_wind(reign, promise, 5) is none
 }

@@ -2,12 +2,13 @@
 // of the reign, and warns of what she finds there.
 import ./bargain { grace_cost, reckoning }
 import ./briefing { warning }
-import ./calendar { Day, date }
+import ./calendar { date }
 import ./clerk { clashes_when_due }
 import ./forecast { Deposal, Forecast }
 import ./hall { Village }
 import ./promise { Promise }
 import ./reign { Reign }
+import ./starts { earliest_start_by_dates }
 import ./wording { quoted }
 
 pub fn grace_question(reign: Reign, promise: Promise) -> Text {
@@ -56,7 +57,7 @@ fn harms(trial: Reign, number: Int) -> List<Text> {
   promises = trial.ledger.promises
   lapses = promises
     .filter(promise => promise.status == :waiting and hangs_on(number, promise, promises))
-    .filter(promise => soonest_binding_day(promise, promises, trial.day) is none)
+    .filter(promise => earliest_start_by_dates(promise, promises, trial.day) is none)
     .map(lapse_warning)
   if Forecast(trial).deposal is some(Deposal { day, by }) and day == trial.day {
     return [deposal_warning(by)] + lapses
@@ -77,24 +78,4 @@ fn lapse_warning(promise: Promise) -> Text {
 fn hangs_on(number: Int, promise: Promise, promises: [Promise]) -> Bool {
   parent = promise.parent_in(promises) else return false
   parent.number == number or hangs_on(number, parent, promises)
-}
-
-// Returns the first day on which a promise could be active, or none if it never could again. Unlike
-// Foresight, this goes by the endings and dates alone, as if any weather could be had on any day.
-fn soonest_binding_day(promise: Promise, promises: [Promise], today: Day) -> Day? {
-  if promise.status == :active { return today }
-  if not promise.is_open() { return none }
-
-  condition = try promise.pledge.terms.condition
-  var met_on = today
-  if promise.parent_in(promises) is some(parent) {
-    binds_on = try soonest_binding_day(parent, promises, today)
-    met_on = if condition.can_come_early(parent.pledge.terms.timing) {
-      binds_on
-    } else {
-      parent.deadline()
-    }
-  }
-
-  if met_on < promise.deadline() { met_on + 1 } else { none }
 }

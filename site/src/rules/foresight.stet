@@ -1,11 +1,12 @@
 // What could still happen, however the levers are set from this morning on. The clerk supposes that
 // each tithe is ample, and that no promise gets in another's way, so what she rules out is certain.
 import ./calendar { Day, end_of_season, season_of }
-import ./hall { Bay, ByBay, Levers, all_levers }
+import ./hall { Bay, ByBay, Levers, Village, all_levers }
 import ./loyalty { Loyalties, most_loyalty }
 import ./promise { Ending, Played, Promise }
 import ./reign { Reign, fuel_for, is_tithe_day }
-import ./terms { Terms }
+import ./starts { start_of }
+import ./terms { Omen, Terms }
 import ./weather { Cloud, Weather, clouds_after_night, weather_of, wind_on }
 
 const best_tithe = Loyalties { levels: [most_loyalty; 6] }.tithe()
@@ -16,6 +17,10 @@ const all_settings: List<ByBay<Levers>> = all_levers.flat_map(west => {
 
 // One way that a day could be played in one bay.
 data Chance { day: Day, bay: Bay, levers: Levers, weather: Weather }
+
+fn Chance.brings(self, omen: Omen, village: Village) -> Bool {
+  @bay == village.bay and omen.is_seen_in(@weather)
+}
 
 // The chances are in order of their days.
 pub type Foresight { today: Day, coal: Int, promises: List<Promise>, chances: List<Chance> }
@@ -72,43 +77,33 @@ fn after_night(mornings: Mornings, day: Day, seed: Int, promise: Promise) -> Mor
   next
 }
 
-// Returns the first day on which a promise could be active, or none if it never could again.
-pub fn Foresight.first_binding_day(self, promise: Promise) -> Day? {
-  if promise.status == :active { return @today }
-  if not promise.is_open() { return none }
-
-  met_on = try @first_day_set_off(promise)
-  if met_on < promise.deadline() { met_on + 1 } else { none }
-}
-
-// Returns the latest day on which a promise could begin to bind, given that it could at all.
-pub fn Foresight.last_starting_day(self, promise: Promise) -> Day {
-  if promise.status == :active { return @today }
-
-  deadline = promise.deadline()
-  met_on = if promise.pledge.terms.condition is some(:weather(omen, village)) {
-    @chances.last_where(chance => {
-      chance.day < deadline and chance.bay == village.bay and omen.is_seen_in(chance.weather)
-    })?.day
-  } else {
-    promise.parent_in(@promises)?.deadline()
-  }
-
-  min((met_on else panic("its condition can't come true")) + 1, deadline)
-}
-
-fn Foresight.first_day_set_off(self, promise: Promise) -> Day? {
-  match try promise.pledge.terms.condition {
-    :weather(omen, village) => @chances.first_where(
-      chance => chance.bay == village.bay and omen.is_seen_in(chance.weather)
-    )?.day
+// Returns none if no way of playing could start the promise in time. starts.stet has the answers
+// that don't depend on the weather, and says when to use each.
+pub fn Foresight.earliest_start(self, promise: Promise) -> Day? {
+  start_of(promise, @today, condition => match condition {
+    :weather(omen, village) => @chances.first_where(chance => chance.brings(omen, village))?.day
     :kept(_) => @first_day_kept(try promise.parent_in(@promises))
     :broken(_) => @first_day_broken(try promise.parent_in(@promises))
-  }
+  })
+}
+
+pub data Starts { earliest: Day, latest: Day }
+
+// Returns how early and how late a promise could start, or none if it never could.
+pub fn Foresight.starts(self, promise: Promise) -> Starts? {
+  earliest = try @earliest_start(promise)
+  eve = promise.deadline() - 1
+  latest = try start_of(promise, @today, condition => match condition {
+    :weather(omen, village) =>
+      @chances.last_where(chance => chance.day <= eve and chance.brings(omen, village))?.day
+    :kept(_) | :broken(_) => min((try promise.parent_in(@promises)).deadline(), eve)
+  })
+
+  Starts { earliest, latest }
 }
 
 fn Foresight.first_day_broken(self, promise: Promise) -> Day? {
-  first = try @first_binding_day(promise)
+  first = try @earliest_start(promise)
   if @keeps_itself(promise) { return none }
   @chances.first_where(chance => {
     chance.bay == promise.bay()
@@ -126,8 +121,8 @@ fn Foresight.keeps_itself(self, promise: Promise) -> Bool {
 
 pub fn Foresight.first_day_kept(self, promise: Promise) -> Day? {
   terms = promise.pledge.terms
-  binds_on = try @first_binding_day(promise)
-  first = if terms.timing == :by_day { binds_on } else { promise.deadline() }
+  start = try @earliest_start(promise)
+  first = if terms.timing == :by_day { start } else { promise.deadline() }
   @chances.first_where(chance => {
     chance.bay == promise.bay()
       and first <= chance.day <= promise.deadline()
@@ -137,8 +132,8 @@ pub fn Foresight.first_day_kept(self, promise: Promise) -> Day? {
 
 // Whether these two promises could both be active on this day.
 pub fn Foresight.can_bind_together(self, older: Promise, newer: Promise, day: Day) -> Bool {
-  older_start = @first_binding_day(older) else return false
-  newer_start = @first_binding_day(newer) else return false
+  older_start = @earliest_start(older) else return false
+  newer_start = @earliest_start(newer) else return false
   if day < max(older_start, newer_start) { return false }
 
   awaited = @endings_awaited(older)

@@ -7,7 +7,7 @@ import ./charter {
   is_released, was_done,
 }
 import ./promise { Played, Pledge, Promise, Status }
-import ./terms { Terms }
+import ./starts { earliest_deadline }
 
 pub type DayCount = Int where 0 <= it <= last_day
 
@@ -58,19 +58,6 @@ pub fn Ledger.settled_on(self, day: Day) -> List<Promise> {
   )
 }
 
-// Returns the first day that a promise on these terms could bind, or none if its condition hangs on
-// a promise that isn't open.
-pub fn Ledger.earliest_deadline(self, terms: Terms) -> Int? {
-  today = @days_played + 1
-  condition = terms.condition else return today
-  number = condition.promise_number() else return today + 1
-  parent = try @find(number)
-  if not parent.is_open() { return none }
-
-  if not condition.can_come_early(parent.pledge.terms.timing) { return parent.deadline() + 1 }
-  if parent.status == :waiting { today + 2 } else { today + 1 }
-}
-
 pub fn Ledger.make(edit self, take pledge: Pledge) {
   claim if fails { identical(self, old self) }
   claim if succeeds {
@@ -97,7 +84,7 @@ pub fn Ledger.make(edit self, take pledge: Pledge) {
     }
   }
 
-  earliest = @earliest_deadline(pledge.terms) else fail LedgerError.not_open
+  earliest = earliest_deadline(pledge.terms, self) else fail LedgerError.not_open
   if pledge.terms.deadline < earliest { fail LedgerError.too_soon }
   status: Status = if pledge.terms.condition is none { :active } else { :waiting }
   @promises.push(Promise { number: @promises.size + 1, made_on: @days_played + 1, pledge, status })

@@ -1,4 +1,5 @@
 import ../testing/samples { pledge, rainy, sunny }
+import ./terms { Terms }
 
 // Returns this ledger with each graced promise rewritten, as if it had named its new day at first.
 //

@@ -112,9 +112,4 @@ pub fn Condition.promise_number(self) -> Int? {
   }
 }
 
-// Whether this could come true before the deadline of the promise that it names, given its timing.
-pub fn Condition.can_come_early(self, timing: Timing) -> Bool {
-  if self is :kept(_) { timing == :by_day } else { timing == :daily }
-}
-
 pub data Terms { deed: Deed, timing: Timing, deadline: Day, condition: Condition? = none }
