@@ -3,14 +3,14 @@ import ./bargain { deed_worth }
 import ./calendar { Day, date, end_of_season, season_of }
 import ./clerk { Clash, clashes_with }
 import ./foresight { Foresight, Starts }
-import ./hall { Bay, opposite }
+import ./hall { Bay }
 import ./petitions { Petition }
 import ./promise { Promise }
 import ./reign { Reign }
 import ./starts { earliest_deadline }
 import ./terms { Terms, is_in_season }
 import ./weather { wind_on }
-import ./wording { cited }
+import ./wording { opposed_needs }
 
 // Returns why these terms can't be sealed, if they can't.
 pub fn objection(reign: Reign, petition: Petition, terms: Terms) -> Text? {
@@ -70,9 +70,8 @@ fn way_out(clash: Clash, trial: Reign, foresight: Foresight) -> Text {
 }
 
 fn clash_caution(clash: Clash, trial: Reign, foresight: Foresight) -> Text {
-  lever = "{clash.bay.title} {clash.setting.lever}"
-  "On the {date(clash.day)}, {cited(clash.first, trial.ledger)} needs the {lever} {clash.setting.name}, "
-    + "and this needs it {opposite(clash.setting).name}.{way_out(clash, trial, foresight)}"
+  needs = opposed_needs(clash, trial.ledger, "this")
+  "On the {date(clash.day)}, {needs}{way_out(clash, trial, foresight)}"
 }
 
 fn obstacle(trial: Reign, promise: Promise, starts: Starts, foresight: Foresight) -> Text? {

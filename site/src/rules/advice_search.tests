@@ -3,9 +3,8 @@
 import random { Rng }
 import ../testing/samples { pick }
 import ./advice { cautions }
-import ./briefing { clashes_ahead }
 import ./calendar { Day, date }
-import ./clerk { Clash }
+import ./clerk { Clash, clashes_ahead }
 import ./hall { all_levers }
 import ./promise { Promise }
 import ./reign { Reign, staged }

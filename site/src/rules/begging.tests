@@ -3,7 +3,8 @@ import random { Rng }
 import ../testing/moves { answer_all_as_asked, pass_day }
 import ../testing/samples { pick, rainy, sunny }
 import ../testing/stewards { erratic_stages }
-import ./briefing { clashes_ahead, warning }
+import ./briefing { warning }
+import ./clerk { clashes_ahead }
 import ./hall { Village }
 import ./ledger { Ledger }
 import ./reign { staged }

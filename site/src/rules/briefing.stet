@@ -1,13 +1,12 @@
 // What the clerk tells the steward before a day is played.
 import ./bargain { refusal_cost }
-import ./calendar { Day, date, horizon }
+import ./calendar { Day, date }
 import ./charter { is_broken_by }
-import ./clerk { Clash, clashes_on, is_real, misses_none }
-import ./hall { opposite }
+import ./clerk { Clash }
 import ./ledger { Ledger }
 import ./promise { Played, Promise }
 import ./reign { Reign }
-import ./wording { cited, quoted }
+import ./wording { cited, opposed_needs, quoted }
 
 pub table Prospect | title: Str {
   kept             | "Will be kept"
@@ -59,40 +58,7 @@ fn prospect_of(now: Promise, evening: Promise, today: Played) -> Prospect? {
 
 pub fn warning(clash: Clash, today: Day, ledger: Ledger) -> Text {
   day = if clash.day == today { "Today" } else { "On the {date(clash.day)}" }
-  lever = "{clash.bay.title} {clash.setting.lever}"
-  "{day}, {cited(clash.first, ledger)} needs the {lever} {clash.setting.name}, "
-    + "and {cited(clash.second, ledger)} needs it {opposite(clash.setting).name}."
-}
-
-// Returns the first clash of each pair of active promises, from today on.
-pub fn clashes_ahead(reign: Reign) -> List<Clash> {
-  claim misses_none(result, reign.ledger.promises, reign.day)
-  claim every clash in result {
-    clash.day >= reign.day and is_real(clash, reign.ledger.promises, clash.day)
-  }
-
-  var found = List<Clash>()
-  for day in reign.day..=horizon(reign.day) {
-    clashes = clashes_on(reign.ledger.promises, day)
-    for at, clash in clashes {
-      // Today comes first, so none of its clashes is skipped as a repeat of another day's.
-      invariant if day > reign.day { misses_none(found, reign.ledger.promises, reign.day) }
-      invariant if day == reign.day {
-        every known in found { known.is_certain and known.day == day }
-      }
-
-      invariant every seen in clashes[..at] {
-        if seen.is_certain {
-          any known in found { known.first == seen.first and known.second == seen.second }
-        }
-      }
-
-      is_known = found.any(known => known.first == clash.first and known.second == clash.second)
-      if clash.is_certain and not is_known { found.push(clash) }
-    }
-  }
-
-  found
+  "{day}, {opposed_needs(clash, ledger, cited(clash.second, ledger))}"
 }
 
 pub spec fn is_about_to_break(promise: Promise, reign: Reign) -> Bool {

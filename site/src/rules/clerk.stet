@@ -1,8 +1,9 @@
 // The clerk reads the ledger for promises that pull one lever both ways.
-import ./calendar { Day }
+import ./calendar { Day, horizon }
 import ./charter { are_at_odds, are_opposed, does, due_day, insists_on, is_owed, was_done }
 import ./hall { Bay, Levers, Setting, opposite }
 import ./promise { Played, Promise }
+import ./reign { Reign }
 import ./weather { Cloud }
 
 // On `day`, the promise numbered `first` needs `setting`, and `second` needs the opposite. It isn't
@@ -82,6 +83,37 @@ pub fn clashes_when_due(promises: [Promise], number: Int) -> List<Clash> {
 
   clashes_on(promises, promises[number - 1].deadline())
     .filter(clash => clash.is_certain and (clash.first == number or clash.second == number))
+}
+
+// Returns the first clash of each pair of active promises, from today on.
+pub fn clashes_ahead(reign: Reign) -> List<Clash> {
+  claim misses_none(result, reign.ledger.promises, reign.day)
+  claim every clash in result {
+    clash.day >= reign.day and is_real(clash, reign.ledger.promises, clash.day)
+  }
+
+  var found = List<Clash>()
+  for day in reign.day..=horizon(reign.day) {
+    clashes = clashes_on(reign.ledger.promises, day)
+    for at, clash in clashes {
+      // Today comes first, so none of its clashes is skipped as a repeat of another day's.
+      invariant if day > reign.day { misses_none(found, reign.ledger.promises, reign.day) }
+      invariant if day == reign.day {
+        every known in found { known.is_certain and known.day == day }
+      }
+
+      invariant every seen in clashes[..at] {
+        if seen.is_certain {
+          any known in found { known.first == seen.first and known.second == seen.second }
+        }
+      }
+
+      is_known = found.any(known => known.first == clash.first and known.second == clash.second)
+      if clash.is_certain and not is_known { found.push(clash) }
+    }
+  }
+
+  found
 }
 
 // The clerk never cries wolf: if she warns of two promises, no levers and no cloud could do both.

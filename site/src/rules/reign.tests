@@ -2,7 +2,8 @@ import ../testing/mornings { answered_morning }
 import ../testing/moves { answer, answer_all_as_asked, answer_as_asked, pass_day }
 import ../testing/stewards { erratic_stages, govern }
 import ./advice { cautions, objection }
-import ./briefing { agenda, clashes_ahead }
+import ./briefing { agenda }
+import ./clerk { clashes_ahead }
 import ./forecast { Forecast }
 import ./ledger { without_grace }
 import ./promise { Status }

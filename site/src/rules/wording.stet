@@ -1,6 +1,8 @@
-// Turns a promise's terms into the sentence that the steward speaks.
+// Turns a promise's terms into the sentence that the steward speaks, and gives the phrases in which
+// the clerk cites and quotes it.
 import ./calendar { date }
-import ./hall { Village }
+import ./clerk { Clash }
+import ./hall { Village, opposite }
 import ./ledger { Ledger }
 import ./promise { Promise }
 import ./terms { Condition, Deed, Terms, Timing }
@@ -35,6 +37,14 @@ fn promise_phrase(number: Int, ledger: Ledger) -> Text {
 pub fn cited(number: Int, ledger: Ledger) -> Text {
   promise = ledger.find(number) else return "No. {number}"
   "No. {number} ({promise.pledge.holder.full_name})"
+}
+
+// Says what each side of a clash needs. `second` is how to speak of the newer promise, which may
+// still be a draft.
+pub fn opposed_needs(clash: Clash, ledger: Ledger, second: Str) -> Text {
+  lever = "{clash.bay.title} {clash.setting.lever}"
+  "{cited(clash.first, ledger)} needs the {lever} {clash.setting.name}, "
+    + "and {second} needs it {opposite(clash.setting).name}."
 }
 
 // A promise's words never change, so this has to go beside them wherever they're shown.

@@ -1,7 +1,8 @@
 // The clerk's desk, where the day is weighed up and then played.
 import icons { Icon }
 import ../game
-import ../rules/briefing { Item, agenda, clashes_ahead, warning }
+import ../rules/briefing { Item, agenda, warning }
+import ../rules/clerk { clashes_ahead }
 import ../rules/hall { Bay }
 import ../rules/promise { Promise }
 import ../rules/reign { fuel_for }
