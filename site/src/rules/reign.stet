@@ -230,19 +230,27 @@ pub fn Reign.refuse(edit self, petition: Petition) {
 }
 
 // Each village will let the steward off one promise in a reign.
-pub fn Reign.has_favor(self, village: Village) -> Bool {
+fn Reign.has_favor(self, village: Village) -> Bool {
   not @ledger.promises.any(
     promise => promise.village() == village and promise.status is :ended(:released, _)
   )
 }
 
+pub fn Reign.can_beg_release(self, number: Int) -> Bool {
+  claim result
+    == (@phase == :morning
+      and 1 <= number <= @ledger.promises.size
+      and may_be_released(@ledger.promises[number - 1], @ledger.promises))
+
+  promise = @ledger.find(number) else return false
+  @phase == :morning and promise.is_open() and @has_favor(promise.village())
+}
+
 pub fn Reign.beg_release(edit self, number: Int) {
-  spec before = old @ledger.promises
-  claim succeeds
-    == (old @phase == :morning
-      and 1 <= number <= before.size
-      and may_be_released(before[number - 1], before))
-  claim if succeeds { is_released(before, @ledger.promises, number, @day) }
+  claim succeeds == (old self).can_beg_release(number)
+  claim if succeeds {
+    is_released(old @ledger.promises, @ledger.promises, number, @day)
+  }
 
   if @phase != :morning { fail Refusal.out_of_turn }
   pledge = copy (@ledger.find(number) else fail Refusal.out_of_turn).pledge

@@ -4,8 +4,8 @@ import ../game
 import ../rules/briefing { Item, agenda, warning }
 import ../rules/clerk { clashes_ahead }
 import ../rules/hall { Bay }
-import ../rules/promise { Promise }
 import ../rules/reign { fuel_for }
+import ./begging { GraceButton, ReleaseButton }
 import ./quotes { Testimony }
 import ./symbols { recipe }
 
@@ -58,30 +58,4 @@ view AgendaItem(item: Item) {
       <span class="recipe muted">{recipe(item.promise.pledge.terms.deed)}</span>
     }
   </Testimony>
-}
-
-pub view GraceButton(promise: Promise) {
-  if game.reign.can_beg_grace(promise.number) {
-    <button
-      class="small"
-      aria-label="Beg a day’s grace for No. {promise.number}"
-      on.click={game.beg_grace(promise)}
-    >
-      "Beg a day’s grace"
-    </button>
-  }
-}
-
-pub view ReleaseButton(promise: Promise) {
-  if game.reign.phase == :morning
-      and promise.is_open()
-      and game.reign.has_favor(promise.village()) {
-    <button
-      class="small"
-      aria-label="Beg release from No. {promise.number}"
-      on.click={game.beg_release(promise)}
-    >
-      "Beg release"
-    </button>
-  }
 }

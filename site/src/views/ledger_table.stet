@@ -3,7 +3,7 @@ import fields
 import extra/data_table
 import ../game
 import ../rules/promise { Promise }
-import ./desk { GraceButton, ReleaseButton }
+import ./begging { GraceButton, ReleaseButton }
 import ./quotes { GraceNote }
 
 data Line { number: Int, holder: Text, village: Text, words: Text, standing: Text }
