@@ -10,17 +10,20 @@ import ./weather { Wind, wind_on }
 pub data Slot { owed: List<Promise>, has_clash: Bool }
 pub data Leaf { key day: Day, wind: Wind, slots: ByBay<Slot> }
 
-pub fn days_ahead(reign: Reign) -> List<Leaf> {
-  var leaves = List<Leaf>()
-  for day in reign.ledger.days_played + 1..=horizon(reign.day) {
-    leaves.push(Leaf {
-      day,
-      wind: wind_on(reign.seed, day),
-      slots: by_bay(bay => slot(reign, bay, day)),
-    })
-  }
+// The almanac runs from the next day to be played to the end of next season.
+pub fn almanac_days(reign: Reign) -> List<Day> {
+  var days = List<Day>()
+  for day in reign.ledger.days_played + 1..=horizon(reign.day) { days.push(day) }
 
-  leaves
+  days
+}
+
+pub fn almanac_leaves(reign: Reign) -> List<Leaf> {
+  almanac_days(reign).map(day => Leaf {
+    day,
+    wind: wind_on(reign.seed, day),
+    slots: by_bay(bay => slot(reign, bay, day)),
+  })
 }
 
 // A promise that's still waiting can't bind on the very next day to be played.

@@ -124,6 +124,14 @@ pub fn Reign.set_levers(edit self, bay: Bay, setting: Levers) {
   @levers = levers
 }
 
+// Whether it's morning, and this furnace can't be lit because the others have all the coal.
+pub fn Reign.has_no_coal_for(self, bay: Bay) -> Bool {
+  spec others_lit = Bay.all.count(other => other != bay and in_bay(other, @levers).is_lit)
+  claim result == (@phase == :morning and others_lit + 1 > @coal)
+
+  @phase == :morning and not @levers.at(bay).is_lit and fuel_for(@levers) >= @coal
+}
+
 // Only a later day can be pencilled, since today's settings are the real levers.
 pub fn Reign.pencil(edit self, day: Day, bay: Bay, setting: Levers) {
   // Pencilling costs nothing, and isn't refused for want of coal.

@@ -3,7 +3,6 @@ import icons { Icon }
 import ../game
 import ../rules/calendar { last_day }
 import ../rules/hall { Bay, Levers, Village }
-import ../rules/reign { fuel_for }
 import ../rules/weather { Cloud, full_cloud, heavy_cloud }
 import ../scene/villages { livery }
 import ./symbols { signed, sky_icon }
@@ -60,8 +59,7 @@ view Forecast(bay: Bay) {
 view LeverButtons(bay: Bay) {
   live levers = game.reign.levers.at(bay)
   live is_locked = game.reign.phase != :morning
-  live lacks_coal =
-    not @is_locked and not @levers.is_lit and fuel_for(game.reign.levers) >= game.reign.coal
+  live lacks_coal = game.reign.has_no_coal_for(bay)
 
   <div class="levers">
     <button

@@ -2,7 +2,7 @@
 import fields
 import extra/data_table
 import ../game
-import ../rules/promise { Promise }
+import ../rules/promise { Promise, Status }
 import ./begging { GraceButton, ReleaseButton }
 import ./quotes { GraceNote }
 
@@ -21,6 +21,13 @@ fn line_for(promise: Promise) -> Line {
       :ended(how, _) => how.title
     },
   }
+}
+
+// style.css gives each of these a color.
+table style_name(status: Status) -> Str {
+  :waiting       => "waiting"
+  :active        => "active"
+  :ended(how, _) => how.name
 }
 
 pub view LedgerTable() {
@@ -52,9 +59,7 @@ pub view LedgerTable() {
           "holder" => <div>{line.holder} " " <small class="muted">{line.village}</small></div>
           "words" => <div><q>{line.words}</q><GraceNote promise={promise}/></div>
           "standing" => <div class="outcome">
-            <b class="verdict is-{promise.ending()?.name else line.standing.lower_ascii()}">
-              {line.standing}
-            </b>
+            <b class="verdict is-{style_name(promise.status)}">{line.standing}</b>
             <GraceButton promise={promise}/>
             <ReleaseButton promise={promise}/>
           </div>

@@ -11,6 +11,7 @@ test "the ledger follows a promise and the one that hangs on it to their ends" {
   tab.type("Condition", "If I break my word to Hob Saltcellar (No. 1)")
   promise(tab, "Dry weather", "On", "3rd of Spring")
   expect tab.texts(css(".ledger .verdict")) == ["Active", "Waiting"]
+  expect tab.texts(css(".is-active")) == ["Active"] and tab.texts(css(".is-waiting")) == ["Waiting"]
   expect tab.texts(css(".ledger td small")) == ["Trencher", "Underboard"]
 
   beg_release(tab, 1)

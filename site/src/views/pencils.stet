@@ -2,9 +2,9 @@
 import icons { Icon }
 import widgets/list_keys { Axis, Move }
 import ../game
-import ../rules/calendar { Day, date, horizon }
+import ../rules/almanac { almanac_days }
+import ../rules/calendar { Day, date }
 import ../rules/hall { Bay, Levers }
-import ../rules/reign { fuel_for }
 
 type Lever = vent | furnace
 data Spot { day: Day, bay: Bay, lever: Lever }
@@ -25,7 +25,7 @@ live tab_stop: Spot? = if @last_focused is some(spot) and @spots.has(spot) {
 
 fn enabled_spots() -> List<Spot> {
   var all = List<Spot>()
-  for day in game.reign.ledger.days_played + 1..=horizon(game.reign.day) {
+  for day in almanac_days(game.reign) {
     for bay in Bay.all { all.append(Lever.all.map(lever => Spot { day, bay, lever })) }
   }
 
@@ -33,10 +33,7 @@ fn enabled_spots() -> List<Spot> {
 }
 
 fn is_out_of_coal(spot: Spot) -> Bool {
-  spot.lever == :furnace
-    and spot.day == game.reign.day
-    and not game.reign.levers.at(spot.bay).is_lit
-    and fuel_for(game.reign.levers) >= game.reign.coal
+  spot.lever == :furnace and spot.day == game.reign.day and game.reign.has_no_coal_for(spot.bay)
 }
 
 // Returns where a key goes from this button, or none if it isn't a key that moves.

@@ -1,7 +1,7 @@
 // The almanac, with a square for each day and bay. The days run across, or down on a narrow screen.
 import icons { Icon }
 import ../game
-import ../rules/almanac { Leaf, days_ahead }
+import ../rules/almanac { Leaf, almanac_leaves }
 import ../rules/calendar { date, day_of_season, ordinal, season_of }
 import ../rules/hall { Bay }
 import ../rules/promise { Promise }
@@ -13,7 +13,7 @@ import ./pencils { Pencils }
 import ./symbols { deed_icon }
 
 pub view Planner() {
-  live leaves = days_ahead(game.reign)
+  live leaves = almanac_leaves(game.reign)
 
   if @leaves.is_empty() { return }
 
