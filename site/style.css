@@ -22,6 +22,13 @@
   --faded-ink: #6b5943;
   --wax: #9c2f2a;
   --moss: #35683a;
+  --alarm: #ff9d8c;
+
+  /* A lever is iron until it's set. Then a vent shows the open air, and a furnace its embers. */
+  --iron: #3a3257;
+  --iron-edge: #6d6196;
+  --open-air: #b5e0e6;
+  --ember: #ffab5e;
 
   --background: var(--parchment-light);
   --card: var(--parchment);

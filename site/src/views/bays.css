@@ -23,22 +23,22 @@ h2 {
 }
 
 .cloud { color: var(--moonlight); font-size: 0.88rem; }
-.hardship, .alarming { color: #ff9d8c; }
+.hardship, .alarming { color: var(--alarm); }
 .levers { display: grid; grid-template-columns: 5fr 6fr; gap: 0.35rem; margin: 0.2rem 0; }
 
 button {
   gap: 0.3rem;
   padding-inline: 0.2rem;
-  border: 1px solid #6d6196;
-  background: #3a3257;
+  border: 1px solid var(--iron-edge);
+  background: var(--iron);
   color: var(--parchment);
   font-size: 0.95rem;
   white-space: nowrap;
 }
 
 button:enabled:hover { border-color: var(--gold); }
-.vent[aria-pressed="true"] { background: #b5e0e6; color: var(--night); }
-.stoke[aria-pressed="true"] { background: #ffab5e; color: var(--night); box-shadow: 0 0 14px #ff8a3c77; }
+.vent[aria-pressed="true"] { background: var(--open-air); color: var(--night); }
+.stoke[aria-pressed="true"] { background: var(--ember); color: var(--night); box-shadow: 0 0 14px #ff8a3c77; }
 
 .standing {
   display: grid;

@@ -2,7 +2,7 @@
 h2 { color: var(--gold); font-size: 0.85rem; }
 li { display: flex; gap: 0.4rem; padding-top: 0.2rem; font-style: italic; }
 li :global(svg) { flex: none; margin-top: 0.15em; }
-.grave { color: #ff9d8c; }
+.grave { color: var(--alarm); }
 
 .jotting {
   padding: 1px 2px;

@@ -16,7 +16,7 @@
 .words span { display: block; }
 
 .tint-sunshine { --tint: var(--gold); }
-.tint-haze { --tint: #ffab5e; }
+.tint-haze { --tint: var(--ember); }
 .tint-rain { --tint: #84c8ff; }
 .tint-snow { --tint: #fff; }
 .harsh { background: #6b2836; color: var(--tint, #fff); }

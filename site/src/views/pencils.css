@@ -11,16 +11,16 @@ button {
   scroll-margin-top: 4rem;
 }
 
-.real button { border: 1px solid #6d6196; color: var(--parchment); }
+.real button { border: 1px solid var(--iron-edge); color: var(--parchment); }
 button:enabled:hover { border-color: var(--gold); }
 button:focus-visible { outline: 2px solid var(--gold); outline-offset: 1px; }
-.for-vent[aria-pressed="true"] { background: #b5e0e6; color: var(--night); }
-.for-furnace[aria-pressed="true"] { background: #ffab5e; color: var(--night); }
+.for-vent[aria-pressed="true"] { background: var(--open-air); color: var(--night); }
+.for-furnace[aria-pressed="true"] { background: var(--ember); color: var(--night); }
 
 .for-furnace.unfueled {
-  border: 1px solid #ff9d8c;
+  border: 1px solid var(--alarm);
   background: var(--night);
-  color: #ff9d8c;
+  color: var(--alarm);
   font-size: 0.72rem;
   line-height: 0.95;
   white-space: normal;

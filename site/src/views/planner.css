@@ -11,7 +11,7 @@
 header { display: flex; flex-wrap: wrap; gap: 0.4rem 1rem; align-items: center; padding: 0.5rem 0.6rem; }
 .premise { flex: 1 1 18rem; }
 .premise :global(svg) { display: inline; vertical-align: -0.15em; }
-button { border: 1px solid #6d6196; background: #3a3257; color: var(--parchment); }
+button { border: 1px solid var(--iron-edge); background: var(--iron); color: var(--parchment); }
 button:enabled:hover { border-color: var(--gold); }
 
 .leaves, .leaf { display: grid; }
@@ -23,7 +23,7 @@ button:enabled:hover { border-color: var(--gold); }
 .marks { display: flex; flex-wrap: wrap; gap: 2px; justify-content: center; padding-block: 1px; border-radius: 3px; }
 .clashing .marks { background: repeating-linear-gradient(135deg, #c8423c 0 5px, #7a2426 5px 10px); }
 .jottings:not(:empty) { padding: 3px 1px; }
-.wind { color: #b5e0e6; font-style: italic; }
+.wind { color: var(--open-air); font-style: italic; }
 
 .mark { padding: 0 0.25rem; border: 1.5px solid; border-radius: 1rem; background: currentColor; cursor: help; }
 .mark span { display: flex; gap: 2px; align-items: center; color: #fff; font-weight: 700; }
@@ -45,7 +45,7 @@ button:enabled:hover { border-color: var(--gold); }
   .legend { inset-inline-start: 0; border: none; }
   .legend > * { justify-content: start; padding-inline-start: 0.6rem; }
   .leaf > .jottings { flex-direction: column; align-items: stretch; justify-content: start; }
-  .opens-season { border-color: #6d6196; }
+  .opens-season { border-color: var(--iron-edge); }
 }
 
 /* A row for each day, with the bays side by side as they are in the hall. */
@@ -57,7 +57,7 @@ button:enabled:hover { border-color: var(--gold); }
   .leaf > .jottings { flex-wrap: wrap; grid-column: 2 / -1; }
   .legend { top: var(--pinned-height, 0); box-shadow: 0 1px var(--dusk-edge); }
   .legend > .nightly { display: none; }
-  .opens-season { border-color: #6d6196; }
+  .opens-season { border-color: var(--iron-edge); }
 }
 
 @media (pointer: coarse) {

@@ -13,7 +13,7 @@ figcaption { max-width: 44rem; margin: 0.5rem auto 0; font-size: 0.9rem; text-al
 
 .sky { color: #9d94b8; }
 .woven-sunshine { color: var(--gold); }
-.woven-haze { color: #ffab5e; }
+.woven-haze { color: var(--ember); }
 .woven-rain { color: #84c8ff; }
 .woven-snow { color: #fff; }
 .woven-thunder { color: #ff7d6b; }
