@@ -10,10 +10,10 @@ import ./rules/forecast { Forecast }
 import ./rules/hall { Bay, Levers }
 import ./rules/petitions { Petition }
 import ./rules/promise { Promise }
-import ./rules/reign { Refusal, Reign }
+import ./rules/reign { MoveError, Reign }
 import ./rules/terms { Terms }
 
-// Everyone's first reign has the same almanac. Later ones are drawn at random.
+// Everyone's first reign has the same winds and order of pleas. Later ones are drawn at random.
 fn first_reign() -> Reign { Reign(1) }
 
 live saved = storage.slot("reign", first_reign())
@@ -42,7 +42,7 @@ pub fn seal(petition: Petition, terms: Terms) { attempt(it => it.seal(petition, 
 // Makes a move that the steward was asked about, unless the reign has changed since the question.
 fn attempt_as_seen<E>(seen: Reign, move: pure fn(edit Reign) fails E) {
   attempt(it => {
-    if it != seen { fail Refusal.out_of_turn }
+    if it != seen { fail MoveError.out_of_turn }
     move(edit it)
   })
 }

@@ -9,7 +9,7 @@ import ./promise { Played, Promise, Status }
 import ./reign { Reign }
 import ./terms { Terms }
 
-// `coal` is what's left that night, with the tithe.
+// What's forecast for one day. `coal` is what's left that night, with the tithe.
 pub data Outlook { played: Played, clashes: List<Clash>, lacks_coal: ByBay<Bool>, coal: Int }
 
 // What would become of an open promise. `set_off_on` is none if that has happened already.

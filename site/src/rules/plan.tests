@@ -1,6 +1,6 @@
 import ../testing/moves { pass_day }
 import ./hall { by_bay }
-import ./reign { Refusal, Reign, staged }
+import ./reign { MoveError, Reign, staged }
 
 const open = Levers { is_open: true }
 const lit = Levers { is_lit: true }
@@ -21,12 +21,12 @@ test "a morning starts as it was pencilled, and the next is shut and cold again"
 
 test "only the almanac's later days can be pencilled, and only while the reign lasts" {
   var reign = Reign(1)
-  expect reign.pencil(1, :west, open) fails Refusal.out_of_turn
-  expect reign.pencil(13, :west, open) fails Refusal.too_far_off
+  expect reign.pencil(1, :west, open) fails MoveError.out_of_turn
+  expect reign.pencil(13, :west, open) fails MoveError.too_far_off
   reign.pencil(12, :west, open)
   reign.abdicate()
-  expect reign.pencil(2, :west, open) fails Refusal.out_of_turn
-  expect reign.rub_out_plan() fails Refusal.out_of_turn
+  expect reign.pencil(2, :west, open) fails MoveError.out_of_turn
+  expect reign.rub_out_plan() fails MoveError.out_of_turn
 }
 
 fn morning_with(coal: Int, furnaces: [Bay]) -> Reign {

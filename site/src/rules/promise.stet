@@ -92,23 +92,23 @@ fn Promise.judged(self, played: Played) -> Status {
   if is_finished { :ended(:kept, played.day) } else { :active }
 }
 
-type Outlook = met | possible | impossible
+type ConditionState = met | possible | impossible
 
-fn outlook_of_ending(wanted: Ending, number: Int, earlier: [Promise]) -> Outlook {
+fn state_of_ending(wanted: Ending, number: Int, earlier: [Promise]) -> ConditionState {
   if number < 1 or number > earlier.size { return :impossible }
   ending = earlier[number - 1].ending() else return :possible
   if ending == wanted { :met } else { :impossible }
 }
 
-fn outlook(condition: Condition, played: Played, earlier: [Promise]) -> Outlook {
+fn state_of(condition: Condition, played: Played, earlier: [Promise]) -> ConditionState {
   match condition {
     :weather(omen, village) => if omen.is_seen_in(played.weather(village.bay)) {
       :met
     } else {
       :possible
     }
-    :kept(number) => outlook_of_ending(:kept, number, earlier)
-    :broken(number) => outlook_of_ending(:broken, number, earlier)
+    :kept(number) => state_of_ending(:kept, number, earlier)
+    :broken(number) => state_of_ending(:broken, number, earlier)
   }
 }
 
@@ -119,7 +119,7 @@ pub fn Promise.after(self, played: Played, earlier: [Promise]) -> Promise {
   if @status == :active { return Promise { ..self, status: @judged(played) } }
 
   terms = @pledge.terms
-  match terms.condition.map(condition => outlook(condition, played, earlier)) {
+  match terms.condition.map(condition => state_of(condition, played, earlier)) {
     some(:met) => Promise { ..self, status: :active, triggered_on: played.day }
     some(:possible) if played.day + 1 < @deadline() => self
     else => Promise { ..self, status: :ended(:never_triggered, played.day) }

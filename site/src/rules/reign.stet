@@ -24,7 +24,8 @@ pub type Phase = morning | evening | over(Fate)
 // What the clerk writes down about a day. `before` is the loyalty just before it was played.
 pub data Entry { played: Played, before: Loyalties, after: Loyalties, unheard: Int, tithe: Int }
 
-pub type Refusal =
+// Why a move isn't allowed.
+pub type MoveError =
   | out_of_turn
   | worthless
   | too_far_off
@@ -43,7 +44,7 @@ pub type Reign {
   pub readonly levers: ByBay<Levers>,
   pub readonly coal: Int,
   pub readonly loyalties: Loyalties = Loyalties {},
-  pub readonly refusals: Int = 0,
+  pub readonly refusals: Int = 0,  // How many petitioners have been turned away.
   pub readonly plan: Plan = Plan {},
   pub readonly diary: List<Entry> = [],
 }
@@ -118,9 +119,9 @@ pub fn Reign.set_levers(edit self, bay: Bay, setting: Levers) {
     other == bay or in_bay(other, @levers) == in_bay(other, old @levers)
   }
 
-  if @phase != :morning { fail Refusal.out_of_turn }
+  if @phase != :morning { fail MoveError.out_of_turn }
   levers = by_bay(other => if other == bay { setting } else { @levers.at(other) })
-  if fuel_for(levers) > @coal { fail Refusal.no_coal }
+  if fuel_for(levers) > @coal { fail MoveError.no_coal }
   @levers = levers
 }
 
@@ -144,8 +145,8 @@ pub fn Reign.pencil(edit self, day: Day, bay: Bay, setting: Levers) {
     }
   }
 
-  if @phase is :over(_) or day <= @day { fail Refusal.out_of_turn }
-  if day > horizon(@day) { fail Refusal.too_far_off }
+  if @phase is :over(_) or day <= @day { fail MoveError.out_of_turn }
+  if day > horizon(@day) { fail MoveError.too_far_off }
   @plan.for_day(day).at(bay) = setting
 }
 
@@ -161,7 +162,7 @@ pub fn Reign.rub_out_plan(edit self) {
     }
   }
 
-  if @phase is :over(_) { fail Refusal.out_of_turn }
+  if @phase is :over(_) { fail MoveError.out_of_turn }
   @plan.rub_out_after(@day)
 }
 
@@ -196,8 +197,8 @@ pub fn Reign.draft(self, petition: Petition, terms: Terms) -> Pledge? {
 }
 
 fn Reign.place_in_line(self, petition: Petition) -> Int {
-  if @phase != :morning { fail Refusal.out_of_turn }
-  @audience.find(petition) else fail Refusal.out_of_turn
+  if @phase != :morning { fail MoveError.out_of_turn }
+  @audience.find(petition) else fail MoveError.out_of_turn
 }
 
 // Whether this petitioner, and nobody else, has left the line.
@@ -221,8 +222,8 @@ pub fn Reign.seal(edit self, petition: Petition, terms: Terms) {
   }
 
   place = @place_in_line(petition)
-  if terms.deadline > horizon(@day) { fail Refusal.too_far_off }
-  pledge = @draft(petition, terms) else fail Refusal.worthless
+  if terms.deadline > horizon(@day) { fail MoveError.too_far_off }
+  pledge = @draft(petition, terms) else fail MoveError.worthless
   @ledger.make(pledge)
   @loyalties.shift(petition.person.village, pledge.worth)
   _ = @audience.remove(place)
@@ -260,9 +261,9 @@ pub fn Reign.beg_release(edit self, number: Int) {
     is_released(old @ledger.promises, @ledger.promises, number, @day)
   }
 
-  if @phase != :morning { fail Refusal.out_of_turn }
-  pledge = copy (@ledger.find(number) else fail Refusal.out_of_turn).pledge
-  if not @has_favor(pledge.holder.village) { fail Refusal.favor_spent }
+  if @phase != :morning { fail MoveError.out_of_turn }
+  pledge = copy (@ledger.find(number) else fail MoveError.out_of_turn).pledge
+  if not @has_favor(pledge.holder.village) { fail MoveError.favor_spent }
   @ledger.release(number)
   @loyalties.shift(pledge.holder.village, reckoning(pledge, :released))
 }
@@ -297,7 +298,7 @@ pub fn Reign.beg_grace(edit self, number: Int) {
     }
   }
 
-  if not @can_beg_grace(number) { fail Refusal.no_grace }
+  if not @can_beg_grace(number) { fail MoveError.no_grace }
   @ledger.grant_grace(number)
   @loyalties.shift(@ledger.promises[number - 1].village(), -grace_cost)
 }
@@ -327,8 +328,8 @@ pub fn Reign.play_day(edit self, heard: [Clash]) {
   // No day is played until the clerk has warned of each pair of promises that are opposed on it.
   claim if succeeds { misses_none(heard, old @ledger.promises, @day) }
 
-  if @phase != :morning { fail Refusal.out_of_turn }
-  if heard != @clashes_today() { fail Refusal.unwarned }
+  if @phase != :morning { fail MoveError.out_of_turn }
+  if heard != @clashes_today() { fail MoveError.unwarned }
 
   played = @today()
   @ledger.settle(played)
@@ -383,7 +384,7 @@ pub fn Reign.pass_night(edit self) {
   // A steward who sees the year out isn't blamed for anything by leaving.
   claim if old @day == 24 { @ledger.promises == old @ledger.promises }
 
-  if @phase != :evening { fail Refusal.out_of_turn }
+  if @phase != :evening { fail MoveError.out_of_turn }
   if @fate_tonight() is some(fate) { return @finish(fate) }
 
   @clouds = @clouds_tomorrow()
@@ -399,7 +400,7 @@ pub fn Reign.abdicate(edit self) {
     @phase == :over(:abdicated) and are_abandoned(old @ledger.promises, @ledger.promises, @day)
   }
 
-  if @phase != :morning { fail Refusal.out_of_turn }
+  if @phase != :morning { fail MoveError.out_of_turn }
   @finish(:abdicated)
 }
 

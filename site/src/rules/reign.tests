@@ -34,20 +34,20 @@ test "a promise buys loyalty at once, a refusal costs some, and nobody is answer
   (hob, wren) = (copy reign.audience[0], copy reign.audience[1])
   reign.seal(hob, hob.ask)
   reign.refuse(wren)
-  expect reign.seal(hob, hob.ask) fails Refusal.out_of_turn
-  expect reign.refuse(wren) fails Refusal.out_of_turn
+  expect reign.seal(hob, hob.ask) fails MoveError.out_of_turn
+  expect reign.refuse(wren) fails MoveError.out_of_turn
   expect reign.loyalties.levels == [35, 35, 41, 32, 35, 35]
 }
 
 test "a worthless or far-off promise isn't taken" {
   var reign = Reign(1)
   hob = copy reign.audience[0]
-  expect reign.seal(hob, Terms { ..hob.ask, deed: :dry }) fails Refusal.worthless
+  expect reign.seal(hob, Terms { ..hob.ask, deed: :dry }) fails MoveError.worthless
   expect reign.seal(hob, Terms {
     ..hob.ask,
     timing: :daily,
     deadline: 13,
-  }) fails Refusal.too_far_off
+  }) fails MoveError.too_far_off
 }
 
 test "a day with a clash isn't played until the warning has been heard" {
@@ -55,9 +55,9 @@ test "a day with a clash isn't played until the warning has been heard" {
   pass_day(edit reign)
   pass_day(edit reign)
   expect reign.audience.map(petition => petition.person.village) == [:threshold]
-  expect reign.play_day([]) fails Refusal.unwarned
+  expect reign.play_day([]) fails MoveError.unwarned
   reign.play_day(reign.clashes_today())
-  expect reign.play_day(reign.clashes_today()) fails Refusal.out_of_turn
+  expect reign.play_day(reign.clashes_today()) fails MoveError.out_of_turn
 
   // Hob's rain is broken, which everyone hears of, and Wren's wedding is kept. Threshold's
   // petitioner goes unheard.
@@ -70,7 +70,7 @@ test "a village releases the steward only once" {
   var reign = answered_morning()
   reign.beg_release(2)
   expect reign.loyalties.at(:underboard) == 33
-  expect reign.beg_release(2) fails Refusal.favor_spent
+  expect reign.beg_release(2) fails MoveError.favor_spent
   expect reign.has_favor(:trencher)
 }
 
@@ -82,21 +82,21 @@ test "a furnace burns a sack, and none is lit from an empty cellar" {
   }
 
   expect reign.coal == 0 and fuel_for(reign.levers) == 0
-  expect reign.set_levers(:east, Levers { is_lit: true }) fails Refusal.no_coal
+  expect reign.set_levers(:east, Levers { is_lit: true }) fails MoveError.no_coal
 }
 
 test "abdicating breaks all that's owed" {
   var reign = answered_morning()
   reign.abdicate()
   expect reign.ledger.promises.all(promise => promise.status == :ended(:broken, 1))
-  expect reign.play_day([]) fails Refusal.out_of_turn
+  expect reign.play_day([]) fails MoveError.out_of_turn
 }
 
 test "a day's grace costs 3, is given once, and leaves the rest of the reign alone" {
   before = answered_morning()
   var reign = copy before
   reign.beg_grace(1)
-  expect reign.beg_grace(each(0, 1, 3)) fails Refusal.no_grace
+  expect reign.beg_grace(each(0, 1, 3)) fails MoveError.no_grace
   expect reign.ledger.promises.map(promise => promise.deadline()) == [4, 3]
   expect reign.ledger.promises[0].pledge == before.ledger.promises[0].pledge
   expect reign.loyalties.levels == [35, 35, 38, 41, 35, 35]
@@ -136,7 +136,7 @@ test "grace crosses into the next season, but never leaves the almanac" {
   }
 
   if deadline == 24 {
-    expect reign.beg_grace(1) fails Refusal.no_grace
+    expect reign.beg_grace(1) fails MoveError.no_grace
   } else {
     reign.beg_grace(1)
     expect reign.ledger.promises[0].deadline() == deadline + 1
@@ -148,7 +148,7 @@ test "a village grants grace after its release is spent, and with its last loyal
   var reign = staged(1, 0, 6, [rain, rain])
   answer_all_as_asked(edit reign)
   reign.beg_release(1)
-  expect reign.beg_grace(1) fails Refusal.no_grace
+  expect reign.beg_grace(1) fails MoveError.no_grace
   reign.loyalties = Loyalties { levels: [2; 6] }
   reign.beg_grace(2)
   expect reign.loyalties.levels == [2, 2, 0, 2, 2, 2]

@@ -1,4 +1,5 @@
-// What petitioners say about the promises that they hold. Every quotation on the page is made here.
+// What petitioners say about the promises that they hold. The clerk quotes a promise by `quoted`,
+// in wording.stet, and the ledger's table shows its words by themselves.
 import ./ledger { Ledger }
 import ./people { Person }
 import ./promise { Promise, Status }

@@ -59,7 +59,7 @@ pub fn weather_of(season: Season, cloud: Cloud, levers: Levers) -> Weather {
 
 pub type Wind = still | eastward | westward
 
-// The almanac. The first two nights are still, so that a new steward can learn the levers.
+// The first two nights are still, so that a new steward can learn the levers.
 pub fn wind_on(seed: Int, night: Day) -> Wind {
   if night <= 2 { return :still }
   var rng = random.stream(seed, night)

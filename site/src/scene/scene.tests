@@ -16,8 +16,7 @@ test "snow, frost and thunder are drawn in the bays that have them" {
   winter = resume(govern(1, :careful, until_day: 22))
   winter.click("West vent")
   winter.click("Middle furnace")
-  expect winter.texts(css(".forecast"))
-    == ["Snow, freezing", "Overcast, warm", "Sunshine, freezing"]
+  expect winter.texts(css(".weather")) == ["Snow, freezing", "Overcast, warm", "Sunshine, freezing"]
   expect winter.count(css(".drawn-west .snow")) == 1 and winter.count(css(".frost.showing")) == 2
 
   // Left alone, the first wind piles two bays' clouds against the west wall.

@@ -12,7 +12,7 @@ section {
   container-type: inline-size;
 }
 
-.heading, .forecast { display: flex; gap: 0.35rem; align-items: center; white-space: nowrap; }
+.heading, .weather { display: flex; gap: 0.35rem; align-items: center; white-space: nowrap; }
 
 h2 {
   margin-inline-end: auto;
@@ -54,9 +54,9 @@ button:enabled:hover { border-color: var(--gold); }
 .gauge span { display: block; height: 100%; filter: brightness(1.35); transition: width 0.7s; }
 
 @container (max-width: 14.5rem) {
-  .forecast, button { font-size: 0.85rem; }
+  .weather, button { font-size: 0.85rem; }
   .cloud span { display: block; }
-  .levers :global(svg), .forecast :global(svg) { display: none; }
+  .levers :global(svg), .weather :global(svg) { display: none; }
 }
 
 @media (max-width: 42rem) {

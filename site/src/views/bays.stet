@@ -14,7 +14,7 @@ pub view Bays() {
   <div class="bays">
     for bay in Bay.all {
       <section class="bay-{bay.name}" aria-label="{bay.title} bay">
-        <Forecast bay={bay}/>
+        <TodaysWeather bay={bay}/>
         <LeverButtons bay={bay}/>
         for village in Village.all if village.bay == bay { <Standing village={village}/> }
       </section>
@@ -28,13 +28,13 @@ fn weight(cloud: Cloud) -> Text {
   if cloud >= heavy_cloud { "{cloud} (heavy)" } else { "{cloud} (thin)" }
 }
 
-view Forecast(bay: Bay) {
+view TodaysWeather(bay: Bay) {
   live weather = game.reign.today().weather(bay)
   live tomorrow = game.reign.clouds_tomorrow().at(bay)
 
   <div class="heading">
     <h2>{bay.title}</h2>
-    <p class="forecast" aria-live="polite">
+    <p class="weather" aria-live="polite">
       <Icon name={sky_icon(@weather.sky)}/>
       {@weather.summary()}
     </p>

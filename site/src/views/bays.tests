@@ -4,13 +4,13 @@ import ../testing/stewards { govern }
 
 with test_tabs
 
-test "the forecast and the drawing follow the levers" {
+test "today's weather and the drawing follow the levers" {
   tab = open_tab("/")
-  expect tab.texts(css(".forecast")) == ["Overcast, mild", "Sunshine, mild", "Sunshine, mild"]
+  expect tab.texts(css(".weather")) == ["Overcast, mild", "Sunshine, mild", "Sunshine, mild"]
   tab.click("West vent")
   tab.click("Middle furnace")
   tab.click("East vent")
-  expect tab.texts(css(".forecast")) == ["Rain, breezy", "Haze, warm", "Mist, breezy"]
+  expect tab.texts(css(".weather")) == ["Rain, breezy", "Haze, warm", "Mist, breezy"]
   expect tab.texts(css(".cloud")) == [
     "Cloud 3 (heavy), tomorrow 1 (thin)",
     "Cloud 1 (thin), tomorrow 4 (heavy)",

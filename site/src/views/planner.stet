@@ -8,7 +8,7 @@ import ../rules/promise { Promise }
 import ../rules/wording { quoted }
 import ../scene/villages { livery }
 import ./outcomes { Jottings, Outcomes }
-import ./outlook { Skyline }
+import ./skyline { Skyline }
 import ./pencils { Pencils }
 import ./symbols { deed_icon }
 

@@ -18,7 +18,7 @@ test "each promise is marked in its bay on the days that it's owed" {
   expect tab.count(css(".clashing")) == 1 and tab.count(css(".day-3 .in-middle.clashing")) == 1
 }
 
-test "a promise that's waiting is penciled in from tomorrow, and isn't yet a clash" {
+test "a promise that's waiting is marked from tomorrow, and isn't yet a clash" {
   tab = open_tab("/")
   promise(tab, "Vent open", "Every day through", "2nd of Spring")
   tab.type("Condition", "If rain falls on Banister")

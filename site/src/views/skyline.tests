@@ -58,7 +58,7 @@ test "an idle autumn is forecast as far as the revolt, and each day of it comes 
   foretold = List.filled_by(8, i => (clouds(tab, 13 + i), weather(tab, 13 + i)))
   for i, (sizes, skies) in foretold {
     expect Bay.all.map(bay => "{tab.count(css(".drawn-{bay.name} .puff"))}").join(" ") == sizes
-    for bay, summary in tab.texts(css(".forecast")) {
+    for bay, summary in tab.texts(css(".weather")) {
       expect skies[bay].starts_with(
         summary.replace(", mild", "").replace(",", "").replace("freezing", "frost")
       )
