@@ -42,9 +42,9 @@ claim before game.commit_day(seen, _) {
 claim before game.commit_day(seen, _) {
   if briefing.rehearsed(seen) returns evening {
     every promise in evening.ledger.promises {
-      if briefing.is_forfeit(promise, evening) {
+      if briefing.is_broken_by_deposal(promise, evening) {
         any dialog.confirm(detail: asked) returned true {
-          asked.contains(briefing.forfeit(promise))
+          asked.contains(briefing.deposal_breach(promise))
         }
       }
     }

@@ -67,13 +67,13 @@ pub spec fn is_about_to_break(promise: Promise, reign: Reign) -> Bool {
 }
 
 // Whether this evening finds the promise active, and a village with no loyalty.
-pub spec fn is_forfeit(promise: Promise, evening: Reign) -> Bool {
+pub spec fn is_broken_by_deposal(promise: Promise, evening: Reign) -> Bool {
   promise.status == :active and evening.loyalties.levels.has(0)
 }
 
 pub fn breach(promise: Promise) -> Text { "You’ll break No. {promise.number}: {quoted(promise)}" }
 
-pub fn forfeit(promise: Promise) -> Text {
+pub fn deposal_breach(promise: Promise) -> Text {
   "The deposal will break No. {promise.number}: {quoted(promise)}"
 }
 
@@ -86,7 +86,7 @@ pub fn concerns(reign: Reign, clashes: [Clash]) -> List<Text> {
 
   claim if rehearsed(reign) returns evening {
     every promise in evening.ledger.promises {
-      if is_forfeit(promise, evening) { result.has(forfeit(promise)) }
+      if is_broken_by_deposal(promise, evening) { result.has(deposal_breach(promise)) }
     }
   }
 
@@ -100,7 +100,7 @@ fn losses(reign: Reign) -> List<Text> {
 
   claim if rehearsed(reign) returns evening {
     every promise in evening.ledger.promises {
-      if is_forfeit(promise, evening) { result.has(forfeit(promise)) }
+      if is_broken_by_deposal(promise, evening) { result.has(deposal_breach(promise)) }
     }
   }
 
@@ -115,12 +115,12 @@ fn losses(reign: Reign) -> List<Text> {
     )
   }
 
-  notes + downfall(rehearsed(reign))
+  notes + deposal_notes(rehearsed(reign))
 }
 
 // A deposal breaks whatever the day leaves active, which includes what it has just set off.
-fn downfall(evening: Reign) -> List<Text> {
+fn deposal_notes(evening: Reign) -> List<Text> {
   village = evening.loyalties.rebel() else return []
   ["{village.title} will have no loyalty left, and will depose you."]
-    + evening.ledger.promises.filter(promise => promise.status == :active).map(forfeit)
+    + evening.ledger.promises.filter(promise => promise.status == :active).map(deposal_breach)
 }

@@ -194,7 +194,7 @@ pub spec fn is_graced(before: [Promise], now: [Promise], number: Int) -> Bool {
 }
 
 // Whether `now` is what leaving office on this day makes of the promises.
-pub spec fn are_abandoned(before: [Promise], now: [Promise], day: Int) -> Bool {
+pub spec fn are_ended_by_leaving_office(before: [Promise], now: [Promise], day: Int) -> Bool {
   now.size == before.size and every i, promise in before {
     match promise.status {
       :active => is_ended(promise, now[i], :broken, day)

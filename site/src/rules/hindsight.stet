@@ -1,7 +1,7 @@
 // The harm to rule out is a forecast or a question that misleads. So a steward hears one, goes on
 // by the game's real moves, and checks what it said. This is only for proofs.
 import ./begging { deposal_warning, grace_warnings, release_warnings }
-import ./briefing { is_about_to_break, is_forfeit, rehearsed, warning }
+import ./briefing { is_about_to_break, is_broken_by_deposal, rehearsed, warning }
 import ./calendar { horizon }
 import ./clerk { clashes_when_due }
 import ./forecast { Deposal, Forecast, Outcome, dawns_ahead, outcome_if_sealed }
@@ -75,7 +75,8 @@ pub fn no_breach_is_unforeseen(morning: Reign) -> Reign {
   claim succeeds and every i, promise in morning.ledger.promises {
     is_broken = promise.is_open() and result.ledger.promises[i].status is :ended(:broken, _)
     is_broken
-      == (is_about_to_break(promise, morning) or is_forfeit(evening.ledger.promises[i], evening))
+      == (is_about_to_break(promise, morning)
+        or is_broken_by_deposal(evening.ledger.promises[i], evening))
   }
 
   var reign = copy morning

@@ -3,8 +3,8 @@
 import json { Json }
 import ./calendar { Day, last_day }
 import ./charter {
-  after_day, are_abandoned, are_settled, can_yet_come_true, due_day, is_broken_by, is_entered,
-  is_released, was_done,
+  after_day, are_ended_by_leaving_office, are_settled, can_yet_come_true, due_day, is_broken_by,
+  is_entered, is_released, was_done,
 }
 import ./promise { Played, Pledge, Promise, Status }
 import ./starts { earliest_deadline }
@@ -153,16 +153,16 @@ spec fn is_fair(before: Promise, now: Promise, played: Played) -> Bool {
   }
 }
 
-// When a reign is cut short, all that the steward still owes is broken.
-pub fn Ledger.close(edit self, day: Day) {
+// Leaving office breaks all that the steward still owes.
+pub fn Ledger.leave_office(edit self, day: Day) {
   claim every promise in @promises { not promise.is_open() }
-  claim are_abandoned(old @promises, @promises, day)
+  claim are_ended_by_leaving_office(old @promises, @promises, day)
   claim @days_played == old @days_played
 
-  @promises = @promises.map(promise => abandoned(promise, day))
+  @promises = @promises.map(promise => after_leaving_office(promise, day))
 }
 
-fn abandoned(promise: Promise, day: Day) -> Promise {
+fn after_leaving_office(promise: Promise, day: Day) -> Promise {
   match promise.status {
     :active => Promise { ..promise, status: :ended(:broken, day) }
     :waiting => Promise { ..promise, status: :ended(:never_triggered, day) }

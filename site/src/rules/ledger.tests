@@ -67,11 +67,11 @@ test "a deadline has to leave time for the condition" {
   expect ledger.promises.size == 6
 }
 
-test "closing the ledger breaks what's active, and drops what's waiting" {
+test "leaving office breaks what's active, and drops what's waiting" {
   var ledger = chain()
   ledger.settle(sunny(1))
   ledger.settle(rainy(2))
-  ledger.close(3)
+  ledger.leave_office(3)
   expect statuses(ledger)[..3]
     == [Status.ended(:kept, 2), :ended(:broken, 3), :ended(:never_triggered, 3)]
 }

@@ -33,9 +33,9 @@ pub fn Loyalties.reckon(edit self, played: Played, ended: [Promise]) {
 }
 
 // Leaving office doesn't let a steward keep the loyalty that unkept promises bought.
-pub fn Loyalties.reckon_desertion(edit self, abandoned: [Promise]) {
+pub fn Loyalties.reckon_leaving_office(edit self, left_open: [Promise]) {
   for village in Village.all {
-    @shift(village, abandoned.sum(promise => effect_on(village, promise)))
+    @shift(village, left_open.sum(promise => effect_on(village, promise)))
   }
 }
 

@@ -3,8 +3,8 @@ import json { Json }
 import ./bargain { appraise, grace_cost, is_hedged, reckoning, refusal_cost }
 import ./calendar { Day, day_of_season, horizon, last_day, season_length, season_of }
 import ./charter {
-  are_abandoned, are_settled, as_pencilled, due_day, in_bay, is_broken_by, is_entered, is_graced,
-  is_released, may_be_released, may_have_grace,
+  are_ended_by_leaving_office, are_settled, as_pencilled, due_day, in_bay, is_broken_by, is_entered,
+  is_graced, is_released, may_be_released, may_have_grace,
 }
 import ./clerk { Clash, clashes_on, is_real, misses_none }
 import ./evidence { is_truthful }
@@ -68,9 +68,15 @@ pub type Reign {
   claim every method except [play_day] {
     @ledger.days_played == old @ledger.days_played and @diary == old @diary
   }
-  claim every method except [seal, beg_release, beg_grace, play_day, pass_night, abdicate, finish] {
-    @ledger.promises == old @ledger.promises
-  }
+  claim every method except [
+    seal,
+    beg_release,
+    beg_grace,
+    play_day,
+    pass_night,
+    abdicate,
+    leave_office,
+  ] { @ledger.promises == old @ledger.promises }
   claim every method except [beg_grace] {
     every i, before in old @ledger.promises { due_day(@ledger.promises[i]) == due_day(before) }
   }
@@ -366,7 +372,7 @@ pub fn Reign.pass_night(edit self) {
   claim if succeeds and is_the_end {
     @phase is :over(_)
       and @day == old @day
-      and are_abandoned(old @ledger.promises, @ledger.promises, @day)
+      and are_ended_by_leaving_office(old @ledger.promises, @ledger.promises, @day)
   }
 
   claim if succeeds and not is_the_end {
@@ -385,7 +391,7 @@ pub fn Reign.pass_night(edit self) {
   claim if old @day == 24 { @ledger.promises == old @ledger.promises }
 
   if @phase != :evening { fail MoveError.out_of_turn }
-  if @fate_tonight() is some(fate) { return @finish(fate) }
+  if @fate_tonight() is some(fate) { return @leave_office(fate) }
 
   @clouds = @clouds_tomorrow()
   @day += 1
@@ -397,17 +403,21 @@ pub fn Reign.pass_night(edit self) {
 pub fn Reign.abdicate(edit self) {
   claim succeeds == (old @phase == :morning)
   claim if succeeds {
-    @phase == :over(:abdicated) and are_abandoned(old @ledger.promises, @ledger.promises, @day)
+    @phase == :over(:abdicated)
+      and are_ended_by_leaving_office(old @ledger.promises, @ledger.promises, @day)
   }
 
   if @phase != :morning { fail MoveError.out_of_turn }
-  @finish(:abdicated)
+  @leave_office(:abdicated)
 }
 
-fn Reign.finish(edit self, fate: Fate) {
+// Every reign ends here, whether the steward abdicates, is deposed or has served the year.
+fn Reign.leave_office(edit self, fate: Fate) {
   left_open = @ledger.promises.filter(promise => promise.is_open()).map(promise => promise.number)
-  @ledger.close(@day)
-  @loyalties.reckon_desertion(@ledger.promises.filter(promise => left_open.has(promise.number)))
+  @ledger.leave_office(@day)
+  @loyalties.reckon_leaving_office(
+    @ledger.promises.filter(promise => left_open.has(promise.number))
+  )
   @audience.clear()
   @phase = :over(fate)
 }
