@@ -4,6 +4,39 @@ import ./testing/stewards { govern }
 
 with test_tabs
 
+// This is the example in README.md, press for press. Change the two together.
+test "brewing the rain a day early keeps both of the first promises" {
+  tab = open_tab("/")
+  for deed in ["Rain", "Dry weather"] {
+    tab.click(deed)
+    tab.click(css(".days .asked", text: "3"))
+    tab.click("Seal the promise")
+  }
+
+  expect tab.has_text(css(".clash"), "On the 3rd of Spring")
+  expect tab.has_text(css(".bay-middle .cloud"), "Cloud 1")
+  tab.click(css(".bay-middle button", text: "Furnace cold"))
+  tab.click("Play the day")
+  expect tab.texts(css(".coal b")) == ["5 sacks"] and tab.is_disabled("Middle vent")
+
+  tab.click("Next morning")
+  expect tab.is_visible("day 2 of 24") and tab.is_disabled("1st of Spring")
+  expect tab.count(css(".drawn-middle .puff")) == 4
+  for _ in 0..2 { tab.click("Refuse (−3)") }
+  tab.click(css(".bay-middle button", text: "Vent shut"))
+  tab.click("Play the day")
+  expect tab.texts(css(".report q")) == ["I will bring rain to Trencher by the 3rd of Spring."]
+  expect tab.texts(css(".report .verdict")) == ["Kept +2"]
+  expect tab.texts(css(".changes li")) == ["Trencher +2"]
+
+  tab.click("Next morning")
+  expect tab.count(css(".clash")) == 0 and tab.is_visible("Bram Bristle")
+  tab.click("Refuse (−3)")
+  tab.click("Play the day")
+  expect tab.texts(css(".report q")) == ["I will keep Underboard dry on the 3rd of Spring."]
+  expect tab.count(css(".report .mood-pleased")) == 1
+}
+
 test "the court and the chronicle both fit a phone" {
   set_time_limit(120s)
   tab = resume(govern(1, :glib, until_day: 7))

@@ -1,32 +1,9 @@
 import test_tabs { css, open_tab }
 import ../testing/mornings { wedding_morning }
-import ../testing/page_steps { loyalties, open_and_promise_both, play_day, promise, resume }
+import ../testing/page_steps { loyalties, play_day, promise, resume }
 import ../testing/stewards { govern }
 
 with test_tabs
-
-test "brewing the rain a day early keeps both of the first promises" {
-  tab = open_and_promise_both()
-  tab.click("Middle furnace")
-  tab.click("Play the day")
-  expect tab.texts(css(".coal b")) == ["5 sacks"] and tab.is_disabled("Middle vent")
-
-  tab.click("Next morning")
-  expect tab.is_visible("day 2 of 24") and tab.is_disabled("1st of Spring")
-  expect tab.count(css(".drawn-middle .puff")) == 4
-  for _ in 0..2 { tab.click("Refuse (−3)") }
-  tab.click("Middle vent")
-  tab.click("Play the day")
-  expect tab.texts(css(".report q")) == ["I will bring rain to Trencher by the 3rd of Spring."]
-  expect tab.texts(css(".report .verdict")) == ["Kept +2"]
-  expect tab.texts(css(".changes li")) == ["Trencher +2"]
-
-  tab.click("Next morning")
-  expect tab.count(css(".clash")) == 0
-  play_day(tab)
-  expect tab.texts(css(".report q")) == ["I will keep Underboard dry on the 3rd of Spring."]
-  expect tab.count(css(".report .mood-pleased")) == 1
-}
 
 test "a broken promise is thrown back at the steward, and every cost is accounted for" {
   tab = resume(wedding_morning())
